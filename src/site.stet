@@ -1,0 +1,69 @@
+// The ash beds that were logged in each gully.
+
+// Metres above the gully's own datum. Heights in different gullies can't be compared.
+pub type Height = Decimal(3)
+
+// The amount of each oxide that was measured in a bed's glass.
+pub type Analysis = Map<Text, F64>
+
+pub data Bed { gully: Text, name: Text, height: Height, analysis: Analysis = Map() }
+
+// A position in `Site.beds`.
+pub type BedId = Size
+
+// Two beds that are said to be the same ash.
+pub data Link { a: BedId, b: BedId }
+
+// A gully's beds are `first..end`, from bottom to top.
+pub data Gully { first: BedId, end: BedId }
+
+pub type Site { pub readonly beds: List<Bed> }
+  // The beds are listed by gully and then from the bottom up, with no two in one place.
+  claim every j in 0..@beds.size {
+    every i in 0..j { comes_before(@beds[i], @beds[j]) }
+  }
+
+spec fn comes_before(a: Bed, b: Bed) -> Bool {
+  a.gully < b.gully or (a.gully == b.gully and a.height < b.height)
+}
+
+pub type Ambiguity = same_name(Bed) | same_height(Bed, Bed)
+
+pub fn Site.of(logged: [Bed]) -> Site {
+  var names = Set<(Text, Text)>()
+  for bed in logged {
+    if not names.add((bed.gully, bed.name)) { fail Ambiguity.same_name(bed) }
+  }
+
+  beds = logged.sorted_by(bed => (bed.gully[..], bed.height))
+  for i in 1..beds.size {
+    if beds[i - 1].gully == beds[i].gully and beds[i - 1].height == beds[i].height {
+      fail Ambiguity.same_height(beds[i - 1], beds[i])
+    }
+  }
+
+  Site { beds }
+}
+
+pub fn Bed.label(self) -> Text { "{@gully}/{@name}" }
+
+pub fn Site.find(self, gully: Str, name: Str) -> BedId? {
+  @beds.find_where(bed => bed.gully == gully and bed.name == name)
+}
+
+// The next bed up in the same gully.
+pub fn Site.bed_above(self, bed: BedId) -> BedId? {
+  if bed + 1 < @beds.size and @beds[bed + 1].gully == @beds[bed].gully { bed + 1 } else { none }
+}
+
+pub fn Site.gullies(self) -> List<Gully> {
+  var gullies = List<Gully>(), first = 0
+  for bed in 0..@beds.size {
+    if @bed_above(bed) is none {
+      gullies.push(Gully { first, end: bed + 1 })
+      first = bed + 1
+    }
+  }
+
+  gullies
+}
