@@ -1,0 +1,57 @@
+// Small sites for the tests. Gullies are named A, B, C…, and "B2" is the second bed up in B.
+import ./site { Bed, BedId, Height, Link, Site }
+
+pub fn site_with(bed_counts: [Int]) -> Frozen<Site> {
+  var beds = List<Bed>()
+  for gully, count in bed_counts {
+    for number in 1..=count {
+      height = Height.units(number * 1000)
+      beds.push(Bed { gully: "{Char(u8(65 + gully))}", name: "{number}", height })
+    }
+  }
+
+  Frozen.of(Site.of(beds) catch _ { panic("the beds are all different") })
+}
+
+pub fn bed_named(site: Site, name: Str) -> BedId {
+  site.find(name[..1], name[1..]) else panic("there's no such bed")
+}
+
+// Reads links such as "A1=B2 B1=C1".
+pub fn links_in(site: Site, text: Str) -> List<Link> {
+  text.words().map(word => {
+    (a, some(b)) = word.cut('=') else panic("a link has two beds")
+    Link { a: bed_named(site, a), b: bed_named(site, b) }
+  })
+}
+
+pub fn name_of(site: Site, bed: BedId) -> Text { "{site.beds[bed].gully}{site.beds[bed].name}" }
+
+// Writes groups as in "A1=B1 A2".
+pub fn outline(site: Site, groups: [List<BedId>]) -> Text {
+  groups.map(group => group.map(bed => name_of(site, bed)).join("=")).join(" ")
+}
+
+// The slow model of a contradiction: if beds with the same label are one ash, does following
+// "lies below" lead from some bed back to itself?
+pub fn has_contradiction(site: Site, labels: [Size]) -> Bool {
+  count = (labels.max() else 0) + 1
+  var is_below = List.filled(count, List.filled(count, false))
+  for a, one in site.beds {
+    for b, other in site.beds {
+      if one.gully == other.gully and one.height < other.height {
+        is_below[labels[a]][labels[b]] = true
+      }
+    }
+  }
+
+  for via in 0..count {
+    for a in 0..count {
+      for b in 0..count {
+        if is_below[a][via] and is_below[via][b] { is_below[a][b] = true }
+      }
+    }
+  }
+
+  labels.any(label => is_below[label][label])
+}
