@@ -1,0 +1,81 @@
+// What the old module says of a site, and what each match is worth to the new alignment.
+import ./old_module { Comparison, OldModule }
+import ./site { BedId, Link, Site }
+
+// Chemical likeness, where 1 is identical.
+pub type Score = F64 where 0.0 <= it <= 1.0
+
+pub data Scores {
+  // Each bed's row has its scores against the beds of all the gullies before its own.
+  rows: List<List<Score?>>,
+  threshold: Score,
+}
+
+pub data OldResults { scores: Scores, links: List<Link> }
+
+// The old module's answer doesn't fit the question.
+pub data WrongAnswer {}
+
+pub fn ask_old_module(site: Site, threshold: Score) -> OldResults {
+  analyses = site.beds.map(bed => bed.analysis)
+  gullies = site.gullies()
+  var rows = List.filled(site.beds.size, List<Score?>()), links = List<Link>()
+  for at, one in gullies {
+    for other in gullies[at + 1..] {
+      first = analyses[one.first..one.end]
+      second = analyses[other.first..other.end]
+      answer = OldModule.compare(first, second, threshold)
+      if not has_shape(answer, first.size, second.size) { fail WrongAnswer {} }
+
+      for row in answer.scores {
+        for column, score in row { rows[other.first + column].push(checked_score(score)) }
+      }
+
+      for (row, column) in answer.links {
+        links.push(Link { a: one.first + row, b: other.first + column })
+      }
+    }
+  }
+
+  OldResults { scores: Scores { rows, threshold }, links }
+}
+
+fn has_shape(answer: Comparison, row_count: Size, column_count: Size) -> Bool {
+  answer.scores.size == row_count
+    and answer.scores.all(row => row.size == column_count)
+    and answer.links.all(((row, column)) => row < row_count and column < column_count)
+}
+
+fn checked_score(score: F64?) -> Score? {
+  number = try score
+  checked = Score.of(number) else fail WrongAnswer {}
+  checked
+}
+
+// Returns none for beds of one gully, and for beds with no oxide to compare.
+pub fn Scores.between(self, a: BedId, b: BedId) -> Score? { try @rows[max(a, b)].get(min(a, b)) }
+
+// Gains are whole numbers, so that a total doesn't depend on the order that it's added in.
+const gain_per_score = 1_000_000.0
+
+// What's gained by having two beds in one group: how far their score is above the threshold. It's
+// positive from the threshold up, where the old module would link them too, and negative below it.
+pub fn Scores.gain(self, a: BedId, b: BedId) -> Int {
+  score = @between(a, b) else return 0
+  margin = ((score - @threshold).abs() * gain_per_score).to_int() else panic("scores are finite")
+  if score >= @threshold { margin + 1 } else { -margin - 1 }
+}
+
+pub fn Scores.gain_between(self, one: [BedId], other: [BedId]) -> Int {
+  one.sum(a => other.sum(b => @gain(a, b)))
+}
+
+// The gain of every pair of beds that share a group. The search tries to make this large.
+pub fn Scores.total_gain(self, groups: [List<BedId>]) -> Int {
+  var total = 0
+  for group in groups {
+    for at, bed in group { total += @gain_between([bed], group[..at]) }
+  }
+
+  total
+}
