@@ -116,3 +116,20 @@ spec fn rises_up_to(site: Site, group_of: [GroupId], end: Int) -> Bool {
 }
 
 pub fn Alignment.keeps(self, link: Link) -> Bool { @group_of[link.a] == @group_of[link.b] }
+
+// Beds that share a group in `earlier` share one here too.
+pub spec fn Alignment.keeps_all(self, earlier: Alignment) -> Bool {
+  identical(@site, earlier.site) and every a in 0..@site.beds.size {
+    every b in 0..@site.beds.size {
+      if earlier.group_of[a] == earlier.group_of[b] { @group_of[a] == @group_of[b] }
+    }
+  }
+}
+
+// Merges the groups of the link's two beds. Returns none if a bed would then lie above itself.
+pub fn Alignment.joined(self, link: Link) -> Alignment? {
+  claim if result is some(made) { made.keeps_all(self) and made.keeps(link) }
+
+  (kept, merged) = (@group_of[link.a], @group_of[link.b])
+  Alignment.of(@site, @group_of.map(group => if group == merged { kept } else { group }))
+}

@@ -55,3 +55,14 @@ pub fn has_contradiction(site: Site, labels: [Size]) -> Bool {
 
   labels.any(label => is_below[label][label])
 }
+
+// Gives one label to all the beds that share a label with either end of the link.
+pub fn with_link(labels: [Size], link: Link) -> List<Size> {
+  labels.map(label => if label == labels[link.a] { labels[link.b] } else { label })
+}
+
+// A link to generate, for a site of ten beds.
+pub data SmallLink { a: SmallBed, b: SmallBed }
+pub type SmallBed = Int where 0 <= it < 10
+
+pub fn SmallLink.link(self) -> Link { Link { a: @a, b: @b } }

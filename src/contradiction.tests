@@ -1,0 +1,27 @@
+import ./fixtures { SmallLink, has_contradiction, site_with, with_link }
+
+test "a link has steps against it exactly when it's impossible, and each step is true" (
+  drawn: List<SmallLink>,
+) {
+  site = site_with([3, 3, 2, 2])
+  var current = Alignment.unmatched(site)
+  for link in drawn.map(each => each.link()) {
+    found = find(current, link)
+    expect (found is not none) == has_contradiction(site, with_link(current.group_of, link))
+    steps = found else {
+      current = current.joined(link) else panic("nothing contradicts the link")
+      continue
+    }
+
+    ends = [current.group_of[link.a], current.group_of[link.b]].sorted()
+    var group = ends[0]
+    for step in steps {
+      expect current.group_of[step.lower] == group
+      expect site.beds[step.lower].gully == site.beds[step.upper].gully
+      expect site.beds[step.lower].height < site.beds[step.upper].height
+      group = current.group_of[step.upper]
+    }
+
+    expect group == ends[1]
+  }
+}

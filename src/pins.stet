@@ -1,0 +1,34 @@
+// Settles which of the geologists' pins can be kept, before any chemistry is looked at.
+import ./alignment { Alignment }
+import ./contradiction { Step }
+import ./site { Link, Site }
+
+pub data Conflict { pin: Link, steps: List<Step> }
+
+// `alignment` matches only the beds that the kept pins join.
+pub data Pinned { alignment: Alignment, conflicts: List<Conflict> }
+
+// Keeps each pin that agrees with the ones kept before it.
+pub fn settle(site: Frozen<Site>, pins: [Link]) -> Pinned {
+  require pins.all(pin => pin.a < site.beds.size and pin.b < site.beds.size)
+  claim identical(result.alignment.site, site)
+  claim every pin in pins {
+    result.alignment.keeps(pin) or result.conflicts.any(conflict => conflict.pin == pin)
+  }
+
+  var alignment = Alignment.unmatched(site), conflicts = List<Conflict>()
+  for at, pin in pins {
+    invariant identical(alignment.site, site)
+    invariant every earlier in pins[..at] {
+      alignment.keeps(earlier) or conflicts.any(conflict => conflict.pin == earlier)
+    }
+
+    if contradiction.find(alignment, pin) is some(steps) {
+      conflicts.push(Conflict { pin, steps })
+    } else {
+      alignment = alignment.joined(pin) else panic("nothing contradicts the pin")
+    }
+  }
+
+  Pinned { alignment, conflicts }
+}
