@@ -2,6 +2,7 @@
 //
 // Other modules only propose which beds go together. `Alignment.of` decides whether they can, and
 // there's no other way to make an Alignment.
+import bitset { BitSet }
 import graph
 import ./site { BedId, Link, Site }
 
@@ -132,4 +133,22 @@ pub fn Alignment.joined(self, link: Link) -> Alignment? {
 
   (kept, merged) = (@group_of[link.a], @group_of[link.b])
   Alignment.of(@site, @group_of.map(group => if group == merged { kept } else { group }))
+}
+
+// For each group, itself and all the groups that the gullies show to be below it. Two groups that
+// aren't in each other's sets could be either way round.
+pub fn Alignment.at_or_below(self) -> List<BitSet> {
+  var sets = List.filled(@groups.size, BitSet.new())
+  for group in 0..@groups.size {
+    var set = BitSet.of([group])
+    for lower in @next_below(group) { set.add_all(sets[lower]) }
+    sets[group] = set
+  }
+
+  sets
+}
+
+// The groups that come next on the way down, in any of this group's gullies.
+fn Alignment.next_below(self, group: GroupId) -> List<GroupId> {
+  @groups[group].filter_map(bed => @group_of[try @site.bed_below(bed)])
 }

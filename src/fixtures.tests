@@ -1,4 +1,5 @@
 // Small sites for the tests. Gullies are named A, B, C…, and "B2" is the second bed up in B.
+import ./scores { Score, Scores }
 import ./site { Bed, BedId, Height, Link, Site }
 
 pub fn site_with(bed_counts: [Int]) -> Frozen<Site> {
@@ -66,3 +67,34 @@ pub data SmallLink { a: SmallBed, b: SmallBed }
 pub type SmallBed = Int where 0 <= it < 10
 
 pub fn SmallLink.link(self) -> Link { Link { a: @a, b: @b } }
+
+// Scores each pair of beds from different gullies, in hundredths. The threshold is 90.
+pub fn scores_by(site: Site, percent: fn(Link) -> Int) -> Scores {
+  var rows = List.filled(site.beds.size, List<Score?>())
+  for gully in site.gullies() {
+    for b in gully.first..gully.end {
+      for a in 0..gully.first { rows[b].push(Score(F64(percent(Link { a, b })) / 100.0)) }
+    }
+  }
+
+  Scores { rows, threshold: 0.9 }
+}
+
+// Gives the listed links their scores, and every other pair 50.
+pub fn scores_for(site: Site, listed: [(Str, Int)]) -> Scores {
+  scores_by(site, link => {
+    (_, percent) = listed.first_where(((text, _)) => links_in(site, text).has(link)) else return 50
+    percent
+  })
+}
+
+pub fn gain_of_labels(scores: Scores, labels: [Size]) -> Int {
+  var total = 0
+  for b in 0..labels.size {
+    for a in 0..b {
+      if labels[a] == labels[b] { total += scores.gain(a, b) }
+    }
+  }
+
+  total
+}

@@ -17,6 +17,8 @@ pub data Link { a: BedId, b: BedId }
 // A gully's beds are `first..end`, from bottom to top.
 pub data Gully { first: BedId, end: BedId }
 
+pub fn Gully.beds(self) -> List<BedId> { List.filled_by(@end - @first, at => BedId(@first + at)) }
+
 pub type Site { pub readonly beds: List<Bed> }
   // The beds are listed by gully and then from the bottom up, with no two in one place.
   claim every j in 0..@beds.size {
@@ -54,6 +56,11 @@ pub fn Site.find(self, gully: Str, name: Str) -> BedId? {
 // The next bed up in the same gully.
 pub fn Site.bed_above(self, bed: BedId) -> BedId? {
   if bed + 1 < @beds.size and @beds[bed + 1].gully == @beds[bed].gully { bed + 1 } else { none }
+}
+
+// The next bed down in the same gully.
+pub fn Site.bed_below(self, bed: BedId) -> BedId? {
+  if bed > 0 and @beds[bed - 1].gully == @beds[bed].gully { bed - 1 } else { none }
 }
 
 pub fn Site.gullies(self) -> List<Gully> {

@@ -5,6 +5,7 @@ test "beds are put in order, by gully and then by height" {
   expect site.beds.map(each => each.label()) == ["A/y", "A/x", "B/x"]
   expect site.gullies() == [Gully { first: 0, end: 2 }, Gully { first: 2, end: 3 }]
   expect site.bed_above(0) == 1 and site.bed_above(1) is none and site.bed_above(2) is none
+  expect site.bed_below(1) == 0 and site.bed_below(0) is none and site.bed_below(2) is none
   expect site.find("B", "x") == 2 and site.find("B", "y") is none
 }
 
