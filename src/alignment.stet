@@ -116,6 +116,9 @@ spec fn rises_up_to(site: Site, group_of: [GroupId], end: Int) -> Bool {
   }
 }
 
+// All the beds in this bed's group.
+pub fn Alignment.matched_with(self, bed: BedId) -> [BedId] { @groups[@group_of[bed]] }
+
 pub fn Alignment.keeps(self, link: Link) -> Bool { @group_of[link.a] == @group_of[link.b] }
 
 // Beds that share a group in `earlier` share one here too.
