@@ -44,6 +44,7 @@ fn has_shape(answer: Comparison, row_count: Size, column_count: Size) -> Bool {
   answer.scores.size == row_count
     and answer.scores.all(row => row.size == column_count)
     and answer.links.all(((row, column)) => row < row_count and column < column_count)
+    and answer.links.all(((row, column)) => answer.scores[row][column] is not none)
 }
 
 fn checked_score(score: F64?) -> Score? {
@@ -54,6 +55,17 @@ fn checked_score(score: F64?) -> Score? {
 
 // Returns none for beds of one gully, and for beds with no oxide to compare.
 pub fn Scores.between(self, a: BedId, b: BedId) -> Score? { try @rows[max(a, b)].get(min(a, b)) }
+
+pub data ScoredLink { link: Link, score: Score }
+
+// The least alike pair that has a bed from each list, or none if no pair has a score.
+pub fn Scores.weakest(self, one: [BedId], other: [BedId]) -> ScoredLink? {
+  pairs = one.flat_map(a => other.filter_map(b => {
+    ScoredLink { link: Link { a, b }, score: try @between(a, b) }
+  }))
+
+  pairs.min_by(pair => pair.score)
+}
 
 // Gains are whole numbers, so that a total doesn't depend on the order that it's added in.
 const gain_per_score = 1_000_000.0

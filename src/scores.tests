@@ -53,6 +53,7 @@ test "an answer of the wrong shape, or with an impossible score, is refused" {
       Comparison { scores: [[F64.nan()]], links: [] },
       Comparison { scores: [[0.5]], links: [(0, 1)] },
       Comparison { scores: [[0.5]], links: [(1, 0)] },
+      Comparison { scores: [[none]], links: [(0, 0)] },
     )
   )
   expect score_of([], []) fails WrongAnswer {}
