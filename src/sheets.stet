@@ -1,0 +1,130 @@
+// Reads the CSV sheets of beds, pins and fossils.
+import csv
+import unicode
+import ./fossils { Fossil }
+import ./site { Analysis, Bed, BedId, Height, Link, Site }
+
+pub data Mistake { message: Text }
+
+const bed_columns: List<Text> = ["gully", "bed", "height"]
+
+// Every other column is an oxide.
+pub fn read_beds(text: Str) -> Site {
+  var beds = List<Bed>(), spellings = Spellings {}
+  for row in read_rows(text, bed_columns) {
+    gully = spellings.gully_in(row)
+    beds.push(Bed { gully, name: row.text("bed"), height: row.height(), analysis: row.analysis() })
+  }
+
+  Site.of(beds) catch e {
+    message = match e {
+      :same_name(bed) => "{bed.label()} is listed twice"
+      :same_height(a, b) => "{a.label()} and {b.label()} are at the same height"
+    }
+
+    fail Mistake { message }
+  }
+}
+
+pub fn read_pins(text: Str, site: Site) -> List<Link> {
+  var pins = List<Link>()
+  for row in read_rows(text, ["gully_a", "bed_a", "gully_b", "bed_b"]) {
+    pins.push(Link { a: row.bed(site, "gully_a", "bed_a"), b: row.bed(site, "gully_b", "bed_b") })
+  }
+
+  pins
+}
+
+pub fn read_fossils(text: Str, site: Site) -> List<Fossil> {
+  var fossils = List<Fossil>(), spellings = Spellings.of(site)
+  for row in read_rows(text, ["fossil", "gully", "height"]) {
+    gully = spellings.gully_in(row)
+    fossils.push(Fossil { name: row.text("fossil"), gully, height: row.height() })
+  }
+
+  fossils
+}
+
+// If "Aloe" and "aloe" were taken for two gullies, that gully's beds could match each other.
+type Spellings { by_key: Map<Text, Text> = Map() }
+
+fn Spellings.of(site: Site) -> Spellings {
+  Spellings { by_key: Map.of(site.beds, bed => (unicode.name_key(bed.gully), bed.gully)) }
+}
+
+fn Spellings.gully_in(edit self, row: Row) -> Text {
+  gully = row.text("gully")
+  known = @by_key.get_or_insert(unicode.name_key(gully), gully)
+  if known != gully {
+    fail row.mistake("the gully {gully} is spelled {known} elsewhere")
+  }
+
+  gully
+}
+
+// `cells` has only those that aren't blank, by column.
+type Row { line: Size, cells: Map<Text, Text> }
+
+fn read_rows(text: Str, required: [Text]) -> List<Row> {
+  parse_rows(text, required) catch csv.ParseError(e) {
+    fail Mistake { message: "line {e.line}: {e.kind.message()}" }
+  }
+}
+
+fn parse_rows(text: Str, required: [Text]) -> List<Row> {
+  var reader = csv.named_reader(text, ',')
+  reader.rename_columns(heading => {
+    name = unicode.trim(heading)
+    if required.has(name.lower_ascii()) { name.lower_ascii() } else { name }
+  })
+
+  for name in required {
+    if not reader.names.has(name) { fail Mistake { message: "there's no column named {name}" } }
+  }
+
+  var rows = List<Row>()
+  while reader.next() {
+    var row = Row { line: reader.line, cells: Map() }
+    for at, name in reader.names {
+      cell = unicode.trim(reader.row[at])
+      if cell.is_empty() { continue }
+      if name.is_empty() { fail row.mistake("\"{cell}\" is in a column with no name") }
+      row.cells[name] = cell
+    }
+
+    if not row.cells.is_empty() { rows.push(row) }
+  }
+
+  rows
+}
+
+fn Row.mistake(self, problem: Str) -> Mistake { Mistake { message: "line {@line}: {problem}" } }
+
+fn Row.text(self, column: Str) -> Text {
+  @cells.get(column) else fail @mistake("{column} is blank")
+}
+
+fn Row.height(self) -> Height {
+  cell = @text("height")
+  Height.read(cell)
+    else fail @mistake("height has to be metres, with at most 3 decimals, not \"{cell}\"")
+}
+
+fn Row.analysis(self) -> Analysis {
+  var analysis = Map<Text, F64>()
+  for oxide, cell in @cells {
+    if bed_columns.has(oxide) { continue }
+    if cell.to_float() is some(amount) and amount >= 0.0 {
+      analysis[oxide] = amount
+    } else {
+      fail @mistake("the oxide {oxide} has to be blank or a number from 0 up, not \"{cell}\"")
+    }
+  }
+
+  analysis
+}
+
+fn Row.bed(self, site: Site, gully_column: Str, bed_column: Str) -> BedId {
+  (gully, name) = (@text(gully_column), @text(bed_column))
+  site.find(gully, name) else fail @mistake("there's no bed {gully}/{name}")
+}
