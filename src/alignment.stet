@@ -152,6 +152,6 @@ pub fn Alignment.at_or_below(self) -> List<BitSet> {
 }
 
 // The groups that come next on the way down, in any of this group's gullies.
-fn Alignment.next_below(self, group: GroupId) -> List<GroupId> {
+pub fn Alignment.next_below(self, group: GroupId) -> List<GroupId> {
   @groups[group].filter_map(bed => @group_of[try @site.bed_below(bed)])
 }

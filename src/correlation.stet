@@ -1,0 +1,31 @@
+// Settles the pins, builds the alignment and judges the old links against it.
+import ./alignment { Alignment }
+import ./old_links { Rejection }
+import ./pins { Conflict, settle }
+import ./scores { OldResults }
+import ./search
+import ./site { Link, Site }
+
+pub data Correlation {
+  alignment: Alignment,
+  pins: List<Link>,
+  conflicts: List<Conflict>,
+  old_results: OldResults,
+  rejections: List<Rejection>,
+}
+
+pub fn correlate(site: Frozen<Site>, pins: [Link], take old_results: OldResults) -> Correlation {
+  require pins.all(pin => pin.a < site.beds.size and pin.b < site.beds.size)
+  claim identical(result.alignment.site, site)
+
+  // Every pin is kept in the final alignment, or else reported.
+  claim every pin in pins {
+    result.alignment.group_of[pin.a] == result.alignment.group_of[pin.b]
+      or result.conflicts.any(conflict => conflict.pin == pin)
+  }
+
+  pinned = settle(site, pins)
+  alignment = search.align(pinned.alignment, old_results.scores)
+  rejections = old_links.rejected(alignment, old_results.scores, old_results.links)
+  Correlation { alignment, pins, conflicts: pinned.conflicts, old_results, rejections }
+}

@@ -1,0 +1,142 @@
+// Writes a correlation out for a geologist to read.
+import printf
+import unicode
+import ./alignment { Alignment, GroupId }
+import ./contradiction { Step }
+import ./correlation { Correlation }
+import ./fossils { Fossil, bracket }
+import ./old_links { Reason }
+import ./scores { Score }
+import ./site { BedId, Link, Site }
+
+pub fn write(found: Correlation, fossils: [Fossil]) -> Text {
+  var sections: List<Text> = [summary(found)]
+  if not found.pins.is_empty() { sections.push(pins_section(found)) }
+  sections.push(order_section(found))
+  sections.push(old_links_section(found))
+  if not fossils.is_empty() { sections.push(fossils_section(found.alignment, fossils)) }
+  sections.join("\n")
+}
+
+// The oxides are listed so that a stray column, such as a latitude, gets noticed.
+fn summary(found: Correlation) -> Text {
+  site = found.alignment.site
+  beds = site.beds.size.with_noun("bed", "beds")
+  gullies = site.gullies().size.with_noun("gully", "gullies")
+  oxides = Set.of(site.beds.flat_map(bed => bed.analysis.keys())).keys().sorted()
+  line("{beds} in {gullies}, matched at a threshold of {found.old_results.scores.threshold}")
+    + line("Oxides: {list_or_dash(oxides)}")
+}
+
+fn pins_section(found: Correlation) -> Text {
+  kept = found.pins.size - found.conflicts.size
+  var text = line("Pins: {kept} kept, {found.conflicts.size} conflicting")
+  for conflict in found.conflicts {
+    steps = steps_text(found.alignment, conflict.pin, conflict.steps)
+    text += line("  {link_text(found.alignment.site, conflict.pin)}")
+    text += line("    conflicts because {steps}")
+  }
+
+  text
+}
+
+fn order_section(found: Correlation) -> Text {
+  alignment = found.alignment
+  var rows: List<List<Text>> = [["Group", "Lies above", "Lowest score", "Beds"]]
+  for group, beds in reverse alignment.groups {
+    rows.push([
+      group_name(group),
+      list_or_dash(Set.of(alignment.next_below(group)).keys().sorted().map(group_name)),
+      score_text(found.old_results.scores.weakest(beds, beds)?.score),
+      beds.map(bed => alignment.site.beds[bed].label()).join(" = "),
+    ])
+  }
+
+  line("Shared bed order, from the top down") + indented_table(rows)
+}
+
+fn old_links_section(found: Correlation) -> Text {
+  kept = found.old_results.links.size - found.rejections.size
+  var text = line("Old links: {kept} kept, {found.rejections.size} rejected")
+  for rejection in found.rejections {
+    link = rejection.link
+    score = found.old_results.scores.between(link.a, link.b)
+    text += line("  {link_text(found.alignment.site, link)} (score {score_text(score)})")
+    text += line("    rejected because {reason_text(found.alignment, link, rejection.reason)}")
+  }
+
+  text
+}
+
+fn fossils_section(alignment: Alignment, fossils: [Fossil]) -> Text {
+  var rows: List<List<Text>> = [["Fossil", "Gully", "Height", "Bed below", "Bed above"]]
+  for fossil in fossils {
+    beds = bracket(alignment.site, fossil)
+    var row: List<Text> = [
+      fossil.name,
+      fossil.gully,
+      "{fossil.height.text().without_trailing_zeros()} m",
+      bed_and_group(alignment, beds.below),
+      bed_and_group(alignment, beds.above),
+    ]
+    if beds.within is not none {
+      row.push("within {bed_and_group(alignment, beds.within)}")
+    } else if beds.below is none and beds.above is none {
+      row.push("no beds are logged in this gully")
+    }
+
+    rows.push(row)
+  }
+
+  line("Fossils") + indented_table(rows)
+}
+
+fn reason_text(alignment: Alignment, link: Link, reason: Reason) -> Text {
+  match reason {
+    :contradicts(steps) => steps_text(alignment, link, steps)
+    :unlike(weakest) => {
+      implied = link_text(alignment.site, weakest.link)
+      "it implies {implied}, which scores only {score_text(weakest.score)}"
+    }
+  }
+}
+
+// Writes the climb from one end of the link to the other, as in "A/1 is below A/2 = B/1".
+fn steps_text(alignment: Alignment, link: Link, steps: [Step]) -> Text {
+  beds = alignment.site.beds
+  is_rising = alignment.group_of[link.a] < alignment.group_of[link.b]
+  (start, end) = if is_rising { (link.a, link.b) } else { (link.b, link.a) }
+  var text = beds[start].label(), reached = start
+  for at, step in steps {
+    if step.lower != reached { text += " = {beds[step.lower].label()}" }
+    if at > 0 { text += ", which" }
+    text += " is below {beds[step.upper].label()}"
+    reached = step.upper
+  }
+
+  if end != reached { text += " = {beds[end].label()}" }
+  text
+}
+
+fn bed_and_group(alignment: Alignment, found: BedId?) -> Text {
+  bed = found else return "-"
+  "{alignment.site.beds[bed].label()} ({group_name(alignment.group_of[bed])})"
+}
+
+fn link_text(site: Site, link: Link) -> Text {
+  "{site.beds[link.a].label()} = {site.beds[link.b].label()}"
+}
+
+fn group_name(group: GroupId) -> Text { "G{group + 1}" }
+fn score_text(score: Score?) -> Text { score?.to_fixed(3) else "-" }
+
+fn list_or_dash(items: [Text]) -> Text {
+  if items.is_empty() { "-" } else { items.join(", ") }
+}
+
+// A name from a sheet could hold a line break or a terminal's escape code.
+fn line(text: Str) -> Text { "{printf.replace_control_chars(text)}\n" }
+
+fn indented_table(rows: [List<Text>]) -> Text {
+  unicode.format_table(rows, []).lines().map(row => "  {row}\n").join("")
+}
