@@ -24,6 +24,12 @@ pub fn correlate(site: Frozen<Site>, pins: [Link], take old_results: OldResults)
       or result.conflicts.any(conflict => conflict.pin == pin)
   }
 
+  // The rejected links are exactly the old links that it doesn't keep.
+  claim result.rejections.map(rejection => rejection.link)
+    == (old old_results.links).filter(link => {
+      result.alignment.group_of[link.a] != result.alignment.group_of[link.b]
+    })
+
   pinned = settle(site, pins)
   alignment = search.align(pinned.alignment, old_results.scores)
   rejections = old_links.rejected(alignment, old_results.scores, old_results.links)
