@@ -2,7 +2,11 @@
 
 ## Open questions
 - **Where is the camp's old Python module?** SPEC.md describes it, but it wasn't supplied. Until it
-  is, a stand-in written from that description gives the scores and the old links.
+  is, legacy/ashmatch.py stands in for it, with Borchardt's similarity coefficient and best-first
+  pairing. The default threshold of 0.92 goes with that score, and should be revisited with it.
+- **What do the camp's records look like?** SPEC.md gives no format, so README.md's CSV sheets are
+  ours. They take heights, so a log of depths has to be negated first.
+- **Which of two conflicting pins should give way?** For now, the later one in the sheet.
 
 ## Rules that must always hold
 1. A matched group holds at most one bed from each gully.
@@ -13,3 +17,20 @@
 5. Every old link is either kept or listed as rejected, with a reason that's true.
 6. A fossil is bracketed by the nearest beds below and above it in its own gully.
 7. The order of the rows in my sheet of beds doesn't change the answer.
+
+## Other rules
+- A bed has one height and no thickness. Two beds of a gully can't share a height or a name.
+- A height has at most three decimals, and is refused rather than rounded.
+- An oxide's amount is blank or a number from 0 up, so "n.d." and "<0.01" are refused.
+- Names are matched exactly, apart from spaces at their ends. Gully names that differ only in case
+  are refused.
+- The required headings may be in any case and order. Blank rows are skipped, and so are extra named
+  columns in the sheets of pins and fossils.
+- A pin that names an unknown bed is a mistake in the sheet. A pin between two beds of one gully is a
+  conflict. A pin that repeats a kept one is kept too.
+- Two beds with no oxide to compare count neither for nor against a group, so only a pin can match a
+  bed that has no analysis.
+- A group may hold a pair that scores below the threshold, if its other pairs outweigh that.
+- A fossil at a bed's own height is reported as within it, and bracketed by the beds on either side.
+- A fossil in a gully with no logged beds is listed with a remark, and isn't an error.
+- Ties are broken by gully name and height, so renaming a gully can change a close result.
