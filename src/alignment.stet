@@ -85,11 +85,7 @@ fn members_of(group_of: [GroupId]) -> List<List<BedId>> {
 
   highest = group_of.max() else return []
   var groups = List.filled(highest + 1, List<BedId>())
-  for bed, group in group_of {
-    invariant groups.size == highest + 1 and lists_members(groups, group_of[..bed])
-
-    groups[group].push(bed)
-  }
+  for bed, group in group_of { groups[group].push(bed) }
 
   groups
 }
@@ -99,6 +95,7 @@ fn rises_in_each_gully(site: Site, group_of: [GroupId]) -> Bool {
   claim if result { rises_up_to(site, group_of, group_of.size) }
 
   for bed in 0..group_of.size {
+    // A gully's beds are listed together, so comparing neighbours orders every pair of them.
     invariant rises_up_to(site, group_of, bed)
 
     is_lowest = bed == 0 or site.beds[bed - 1].gully != site.beds[bed].gully

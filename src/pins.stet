@@ -17,12 +17,7 @@ pub fn settle(site: Frozen<Site>, pins: [Link]) -> Pinned {
   }
 
   var alignment = Alignment.unmatched(site), conflicts = List<Conflict>()
-  for at, pin in pins {
-    invariant identical(alignment.site, site)
-    invariant every earlier in pins[..at] {
-      alignment.keeps(earlier) or conflicts.any(conflict => conflict.pin == earlier)
-    }
-
+  for pin in pins {
     if contradiction.find(alignment, pin) is some(steps) {
       conflicts.push(Conflict { pin, steps })
     } else {

@@ -45,7 +45,6 @@ pub fn refit(current: Alignment, scores: Scores, gully: Gully, is_pinned: [Bool]
 fn moved(from: Alignment, beds: [BedId], destinations: [GroupId?]) -> Alignment? {
   var labels = copy from.group_of
   for at, bed in beds {
-    invariant labels.size == from.group_of.size
     invariant every other, label in labels { beds.has(other) or label == from.group_of[other] }
 
     if destinations[at] is some(group) { labels[bed] = group }

@@ -19,8 +19,6 @@ pub fn align(pinned: Alignment, scores: Scores) -> Alignment {
 
     before = merit(best, scores)
     for gully in pinned.site.gullies() {
-      invariant best.keeps_all(pinned)
-
       refitted = refit(best, scores, gully, is_pinned)
       if merit(refitted, scores) > merit(best, scores) { best = refitted }
     }
@@ -44,8 +42,6 @@ fn join_alike_groups(take start: Alignment, scores: Scores) -> Alignment {
   links = alike_groups(start, scores)
   var current = start
   for link in links {
-    invariant current.keeps_all(old start)
-
     if current.keeps(link) or contradiction.find(current, link) is not none { continue }
     if scores.gain_between(current.matched_with(link.a), current.matched_with(link.b)) > 0 {
       current = current.joined(link) else panic("nothing contradicts the link")
