@@ -118,6 +118,11 @@ pub fn Alignment.matched_with(self, bed: BedId) -> [BedId] { @groups[@group_of[b
 
 pub fn Alignment.keeps(self, link: Link) -> Bool { @group_of[link.a] == @group_of[link.b] }
 
+// Both beds exist, and they share a group.
+pub spec fn Alignment.matches(self, a: BedId, b: BedId) -> Bool {
+  a < @group_of.size and b < @group_of.size and @group_of[a] == @group_of[b]
+}
+
 // Beds that share a group in `earlier` share one here too.
 pub spec fn Alignment.keeps_all(self, earlier: Alignment) -> Bool {
   identical(@site, earlier.site) and every a in 0..@site.beds.size {

@@ -5,19 +5,76 @@ import ./site { BedId, Link }
 // Two beds of one gully.
 pub data Step { lower: BedId, upper: BedId }
 
-// Returns the fewest steps that climb from one end of the link to the other, or none if the link
-// contradicts nothing. Each step starts in the group where the one before it ended.
-pub fn find(alignment: Alignment, link: Link) -> List<Step>? {
-  group_of = alignment.group_of
-  start = min(group_of[link.a], group_of[link.b])
-  goal = max(group_of[link.a], group_of[link.b])
+// Says that the bed `bottom` lies below the bed `top`. It climbs a gully in each step, and crosses
+// to a matched bed in between.
+pub data Climb { bottom: BedId, steps: List<Step>, top: BedId }
 
+// The climb is true of this alignment, and leads from one end of the link to the other.
+pub spec fn Climb.refutes(self, link: Link, alignment: Alignment) -> Bool {
+  ((@bottom == link.a and @top == link.b) or (@bottom == link.b and @top == link.a))
+    and @is_true_of(alignment)
+}
+
+pub spec fn Climb.is_true_of(self, alignment: Alignment) -> Bool {
+  @steps.size > 0
+    and (every step in @steps { alignment.site.is_below(step.lower, step.upper) })
+    and alignment.matches(@bottom, @steps[0].lower)
+    and (every at in 1..@steps.size { alignment.matches(@steps[at - 1].upper, @steps[at].lower) })
+    and alignment.matches(@steps[@steps.size - 1].upper, @top)
+}
+
+// Returns the climb with the fewest steps from one end of the link to the other, or none if the
+// link contradicts nothing.
+pub fn find(alignment: Alignment, link: Link) -> Climb? {
+  claim if result is some(climb) { climb.refutes(link, alignment) }
+
+  group_of = alignment.group_of
+  is_rising = group_of[link.a] < group_of[link.b]
+  (bottom, top) = if is_rising { (link.a, link.b) } else { (link.b, link.a) }
+  reached_by = try search_upward(alignment, group_of[bottom], group_of[top])
+
+  var steps = List<Step>(), group = group_of[top]
+  while reached_by.get(group) is some(step) {
+    invariant reached_by.has(group) or (group == group_of[bottom] and steps.size > 0)
+    invariant every each in steps { alignment.site.is_below(each.lower, each.upper) }
+    invariant every at in 1..steps.size { alignment.matches(steps[at].upper, steps[at - 1].lower) }
+    invariant if steps.size == 0 {
+      group == group_of[top]
+    } else {
+      alignment.matches(steps[0].upper, top) and group == group_of[steps[steps.size - 1].lower]
+    }
+
+    steps.push(step)
+    group = group_of[step.lower]
+  }
+
+  Climb { bottom, steps: steps.reversed(), top }
+}
+
+// Returns the step that first reached each group, or none if no steps lead to `goal`.
+fn search_upward(alignment: Alignment, start: GroupId, goal: GroupId) -> Map<GroupId, Step>? {
+  claim if result is some(found) { found.has(goal) and leads_back(found, alignment, start) }
+
+  group_of = alignment.group_of
   var reached_by = Map<GroupId, Step>(), waiting = Deque<GroupId>()
   waiting.push_back(start)
   while not reached_by.has(goal) {
-    for lower in alignment.groups[try waiting.pop_front()] {
+    invariant leads_back(reached_by, alignment, start)
+    invariant every group in waiting { group == start or reached_by.has(group) }
+
+    from = try waiting.pop_front()
+    for lower in alignment.groups[from] {
+      invariant leads_back(reached_by, alignment, start)
+      invariant every group in waiting { group == start or reached_by.has(group) }
+      invariant from == start or reached_by.has(from)
+
       var upper = lower
       while alignment.site.bed_above(upper) is some(next) and group_of[next] <= goal {
+        invariant leads_back(reached_by, alignment, start)
+        invariant every group in waiting { group == start or reached_by.has(group) }
+        invariant from == start or reached_by.has(from)
+        invariant upper == lower or alignment.site.is_below(lower, upper)
+
         upper = next
         if reached_by.has(group_of[upper]) { continue }
         reached_by[group_of[upper]] = Step { lower, upper }
@@ -26,11 +83,15 @@ pub fn find(alignment: Alignment, link: Link) -> List<Step>? {
     }
   }
 
-  var steps = List<Step>(), group = goal
-  while reached_by.get(group) is some(step) {
-    steps.push(step)
-    group = group_of[step.lower]
-  }
+  reached_by
+}
 
-  steps.reversed()
+// Each group was reached by a true step, from `start` or from another group that was reached.
+spec fn leads_back(reached_by: Map<GroupId, Step>, alignment: Alignment, start: GroupId) -> Bool {
+  every group, step in reached_by {
+    alignment.site.is_below(step.lower, step.upper)
+      and alignment.group_of[step.upper] == group
+      and (alignment.group_of[step.lower] == start
+        or reached_by.has(alignment.group_of[step.lower]))
+  }
 }

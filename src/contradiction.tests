@@ -8,14 +8,17 @@ test "a link has steps against it exactly when it's impossible, and each step is
   for link in drawn.map(each => each.link()) {
     found = find(current, link)
     expect (found is not none) == has_contradiction(site, with_link(current.group_of, link))
-    steps = found else {
+    climb = found else {
       current = current.joined(link) else panic("nothing contradicts the link")
       continue
     }
 
     ends = [current.group_of[link.a], current.group_of[link.b]].sorted()
+    expect [climb.bottom, climb.top].sorted() == [link.a, link.b].sorted()
+    expect [current.group_of[climb.bottom], current.group_of[climb.top]] == ends
+
     var group = ends[0]
-    for step in steps {
+    for step in climb.steps {
       expect current.group_of[step.lower] == group
       expect site.beds[step.lower].gully == site.beds[step.upper].gully
       expect site.beds[step.lower].height < site.beds[step.upper].height

@@ -1,11 +1,11 @@
 // Finds the old module's links that the alignment rejects, and says why.
 import ./alignment { Alignment }
-import ./contradiction { Step }
+import ./contradiction { Climb }
 import ./scores { ScoredLink, Scores }
 import ./site { Link }
 
 pub type Reason =
-  | contradicts(List<Step>)
+  | contradicts(Climb)
   | unlike(weakest: ScoredLink)  // The two beds are alike, but their groups aren't.
 
 pub data Rejection { link: Link, reason: Reason }
@@ -20,7 +20,7 @@ pub fn rejected(alignment: Alignment, scores: Scores, links: [Link]) -> List<Rej
 }
 
 fn reason_against(alignment: Alignment, scores: Scores, link: Link) -> Reason {
-  if contradiction.find(alignment, link) is some(steps) { return :contradicts(steps) }
+  if contradiction.find(alignment, link) is some(climb) { return :contradicts(climb) }
 
   weakest = scores.weakest(alignment.matched_with(link.a), alignment.matched_with(link.b))
   :unlike(weakest else panic("an old link has a score"))

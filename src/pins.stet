@@ -1,9 +1,9 @@
 // Settles which of the geologists' pins can be kept, before any chemistry is looked at.
 import ./alignment { Alignment }
-import ./contradiction { Step }
+import ./contradiction { Climb }
 import ./site { Link, Site }
 
-pub data Conflict { pin: Link, steps: List<Step> }
+pub data Conflict { pin: Link, climb: Climb }
 
 // `alignment` matches only the beds that the kept pins join.
 pub data Pinned { alignment: Alignment, conflicts: List<Conflict> }
@@ -18,8 +18,8 @@ pub fn settle(site: Frozen<Site>, pins: [Link]) -> Pinned {
 
   var alignment = Alignment.unmatched(site), conflicts = List<Conflict>()
   for pin in pins {
-    if contradiction.find(alignment, pin) is some(steps) {
-      conflicts.push(Conflict { pin, steps })
+    if contradiction.find(alignment, pin) is some(climb) {
+      conflicts.push(Conflict { pin, climb })
     } else {
       alignment = alignment.joined(pin) else panic("nothing contradicts the pin")
     }

@@ -2,7 +2,7 @@
 import printf
 import unicode
 import ./alignment { Alignment, GroupId }
-import ./contradiction { Step }
+import ./contradiction { Climb }
 import ./correlation { Correlation }
 import ./fossils { Fossil, bracket }
 import ./old_links { Reason }
@@ -32,9 +32,8 @@ fn pins_section(found: Correlation) -> Text {
   kept = found.pins.size - found.conflicts.size
   var text = line("Pins: {kept} kept, {found.conflicts.size} conflicting")
   for conflict in found.conflicts {
-    steps = steps_text(found.alignment, conflict.pin, conflict.steps)
     text += line("  {link_text(found.alignment.site, conflict.pin)}")
-    text += line("    conflicts because {steps}")
+    text += line("    conflicts because {climb_text(found.alignment.site, conflict.climb)}")
   }
 
   text
@@ -62,7 +61,7 @@ fn old_links_section(found: Correlation) -> Text {
     link = rejection.link
     score = found.old_results.scores.between(link.a, link.b)
     text += line("  {link_text(found.alignment.site, link)} (score {score_text(score)})")
-    text += line("    rejected because {reason_text(found.alignment, link, rejection.reason)}")
+    text += line("    rejected because {reason_text(found.alignment.site, rejection.reason)}")
   }
 
   text
@@ -91,30 +90,28 @@ fn fossils_section(alignment: Alignment, fossils: [Fossil]) -> Text {
   line("Fossils") + indented_table(rows)
 }
 
-fn reason_text(alignment: Alignment, link: Link, reason: Reason) -> Text {
+fn reason_text(site: Site, reason: Reason) -> Text {
   match reason {
-    :contradicts(steps) => steps_text(alignment, link, steps)
+    :contradicts(climb) => climb_text(site, climb)
     :unlike(weakest) => {
-      implied = link_text(alignment.site, weakest.link)
+      implied = link_text(site, weakest.link)
       "it implies {implied}, which scores only {score_text(weakest.score)}"
     }
   }
 }
 
-// Writes the climb from one end of the link to the other, as in "A/1 is below A/2 = B/1".
-fn steps_text(alignment: Alignment, link: Link, steps: [Step]) -> Text {
-  beds = alignment.site.beds
-  is_rising = alignment.group_of[link.a] < alignment.group_of[link.b]
-  (start, end) = if is_rising { (link.a, link.b) } else { (link.b, link.a) }
-  var text = beds[start].label(), reached = start
-  for at, step in steps {
+// Writes a climb as in "A/1 is below A/2 = B/1".
+fn climb_text(site: Site, climb: Climb) -> Text {
+  beds = site.beds
+  var text = beds[climb.bottom].label(), reached = climb.bottom
+  for at, step in climb.steps {
     if step.lower != reached { text += " = {beds[step.lower].label()}" }
     if at > 0 { text += ", which" }
     text += " is below {beds[step.upper].label()}"
     reached = step.upper
   }
 
-  if end != reached { text += " = {beds[end].label()}" }
+  if climb.top != reached { text += " = {beds[climb.top].label()}" }
   text
 }
 

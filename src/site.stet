@@ -53,6 +53,14 @@ pub fn Site.find(self, gully: Str, name: Str) -> BedId? {
   @beds.find_where(bed => bed.gully == gully and bed.name == name)
 }
 
+// Both beds are in one gully, and the first was logged at a lower height.
+pub spec fn Site.is_below(self, lower: BedId, upper: BedId) -> Bool {
+  lower < @beds.size
+    and upper < @beds.size
+    and @beds[lower].gully == @beds[upper].gully
+    and @beds[lower].height < @beds[upper].height
+}
+
 // The next bed up in the same gully.
 pub fn Site.bed_above(self, bed: BedId) -> BedId? {
   if bed + 1 < @beds.size and @beds[bed + 1].gully == @beds[bed].gully { bed + 1 } else { none }
