@@ -17,6 +17,7 @@ pub type Alignment {
   // Each bed is listed once, in its own group.
   claim @group_of.size == @site.beds.size
   claim lists_members(@groups, @group_of)
+  claim every members in @groups { not members.is_empty() }
   // No group holds two beds of one gully.
   claim every a, one in @site.beds {
     every b, other in @site.beds {
@@ -46,14 +47,14 @@ pub fn Alignment.of(site: Frozen<Site>, labels: [Size]) -> Alignment? {
   claim if result is some(made) {
     every a in 0..labels.size {
       every b in 0..labels.size {
-        if labels[a] == labels[b] { made.group_of[a] == made.group_of[b] }
+        (labels[a] == labels[b]) == (made.group_of[a] == made.group_of[b])
       }
     }
   }
 
-  ranks = try rank_labels(site, labels)
-  group_of = labels.map(label => ranks[label])
-  if not rises_in_each_gully(site, group_of) { panic("the shared order contradicts a gully") }
+  order = try labels_from_bottom(site, labels)
+  group_of = positions_in(order, labels)
+  proof rises_throughout(site, group_of, group_of.size)
   groups = members_of(group_of)
   Alignment { site, group_of, groups }
 }
@@ -61,27 +62,99 @@ pub fn Alignment.of(site: Frozen<Site>, labels: [Size]) -> Alignment? {
 // Puts each bed in a group of its own.
 pub fn Alignment.unmatched(site: Frozen<Site>) -> Alignment {
   claim identical(result.site, site)
+  claim every a in 0..site.beds.size {
+    every b in 0..a { result.group_of[a] != result.group_of[b] }
+  }
 
   Alignment.of(site, List.filled_by(site.beds.size, bed => Size(bed)))
     else panic("gullies that aren't linked can't disagree")
 }
 
-// Numbers the labels that are in use from the bottom up, or returns none if they form a loop.
-fn rank_labels(site: Site, labels: [Size]) -> List<GroupId>? {
-  members = members_of(labels)
-  var beneath = List.filled(members.size, List<Int>())
-  for bed, label in labels {
-    if site.bed_above(bed) is some(upper) { beneath[labels[upper]].push(label) }
+// Lists the labels that are in use from the bottom up, or returns none if they form a loop.
+fn labels_from_bottom(site: Site, labels: [Size]) -> List<Size>? {
+  require labels.size == site.beds.size
+  claim if result is some(order) {
+    order.all_distinct(label => label)
+      and (every label in labels { order.has(label) })
+      and (every label in order { labels.has(label) })
+      and every bed in 1..labels.size {
+        if site.beds[bed - 1].gully == site.beds[bed].gully {
+          precedes(order, labels[bed - 1], labels[bed])
+        }
+      }
   }
 
-  order = graph.Graph.of_lists(beneath).reverse_toposort() catch graph.Cycle(_) { return none }
-  var ranks = List.filled(members.size, GroupId(0))
-  for rank, label in order.filter(label => not members[label].is_empty()) { ranks[label] = rank }
-  ranks
+  members = members_of(labels)
+  var edges = List<(Int, Int)>()
+  for bed, label in labels {
+    if site.bed_above(bed) is some(upper) { edges.push((labels[upper], label)) }
+  }
+
+  prove every bed in 1..labels.size {
+    if site.beds[bed - 1].gully == site.beds[bed].gully {
+      edges.has((labels[bed], labels[bed - 1]))
+    }
+  }
+
+  sorted = try targets_first(members.size, edges)
+  order = sorted.filter(label => not members[label].is_empty())
+  prove every label in labels { label < members.size and not members[label].is_empty() }
+  prove every label in labels { order.has(label) }
+  prove every label in order { labels[members[label][0]] == label }
+  order
+}
+
+// Orders the nodes so that each edge leads back to an earlier one, unless the edges form a loop.
+fn targets_first(node_count: Size, edges: [(Int, Int)]) -> List<Size>? {
+  claim if result is some(order) {
+    order.all_distinct(node => node)
+      and (every node in 0..node_count { order.has(node) })
+      and (every node in order { node < node_count })
+      and every edge in edges { precedes(order, edge.1, edge.0) }
+  }
+
+  linked = graph.Graph.from_edges(node_count, edges) else panic("there are under a billion beds")
+  sorted = linked.reverse_toposort() catch graph.Cycle(_) { return none }
+  order = sorted.map(node => Size(node))
+  proof pigeonhole(range_list(0, node_count), node => node, order.map(node => Int(node)))
+  prove order.all_distinct(node => node)
+  prove every edge in edges {
+    every at, node in sorted {
+      if Int(node) == edge.0 {
+        any earlier in 0..at { Int(sorted[earlier]) == edge.1 }
+      }
+    }
+  }
+
+  order
+}
+
+// Wherever `first` and `second` are in the order, `first` is earlier.
+spec fn precedes(order: [Size], first: Int, second: Int) -> Bool {
+  every j in 0..order.size {
+    every i in 0..=j { not (order[i] == second and order[j] == first) }
+  }
+}
+
+// Where each of the labels is in `order`.
+fn positions_in(order: [Size], labels: [Size]) -> List<GroupId> {
+  proved require every label in labels { order.has(label) }
+  claim result.size == labels.size
+  claim every bed, at in result { at < order.size and order[at] == labels[bed] }
+
+  var positions = List.filled((order.max() else 0) + 1, GroupId(0))
+  for at, label in order {
+    invariant every done in order[..at] { positions[done] < at and order[positions[done]] == done }
+
+    positions[label] = at
+  }
+
+  labels.map(label => positions[label])
 }
 
 fn members_of(group_of: [GroupId]) -> List<List<BedId>> {
   claim lists_members(result, group_of)
+  claim result.is_empty() or group_of.has(result.size - 1)
 
   highest = group_of.max() else return []
   var groups = List.filled(highest + 1, List<BedId>())
@@ -90,19 +163,16 @@ fn members_of(group_of: [GroupId]) -> List<List<BedId>> {
   groups
 }
 
-fn rises_in_each_gully(site: Site, group_of: [GroupId]) -> Bool {
-  require group_of.size == site.beds.size
-  claim if result { rises_up_to(site, group_of, group_of.size) }
-
-  for bed in 0..group_of.size {
-    // A gully's beds are listed together, so comparing neighbours orders every pair of them.
-    invariant rises_up_to(site, group_of, bed)
-
-    is_lowest = bed == 0 or site.beds[bed - 1].gully != site.beds[bed].gully
-    if not is_lowest and group_of[bed - 1] >= group_of[bed] { return false }
+// A gully's beds are listed together, so ordering neighbours orders every pair of them.
+proof fn rises_throughout(site: Site, group_of: [GroupId], end: Int) {
+  require 0 <= end <= group_of.size == site.beds.size
+  require every bed in 1..group_of.size {
+    if site.beds[bed - 1].gully == site.beds[bed].gully { group_of[bed - 1] < group_of[bed] }
   }
 
-  true
+  claim rises_up_to(site, group_of, end)
+
+  if end > 0 { rises_throughout(site, group_of, end - 1) }
 }
 
 spec fn rises_up_to(site: Site, group_of: [GroupId], end: Int) -> Bool {
