@@ -117,7 +117,6 @@ fn targets_first(node_count: Size, edges: [(Int, Int)]) -> List<Size>? {
   sorted = linked.reverse_toposort() catch graph.Cycle(_) { return none }
   order = sorted.map(node => Size(node))
   proof pigeonhole(range_list(0, node_count), node => node, order.map(node => Int(node)))
-  prove order.all_distinct(node => node)
   prove every edge in edges {
     every at, node in sorted {
       if Int(node) == edge.0 {
@@ -205,6 +204,13 @@ pub spec fn Alignment.keeps_all(self, earlier: Alignment) -> Bool {
 // Merges the groups of the link's two beds. Returns none if a bed would then lie above itself.
 pub fn Alignment.joined(self, link: Link) -> Alignment? {
   claim if result is some(made) { made.keeps_all(self) and made.keeps(link) }
+
+  // It matches nothing else.
+  claim if result is some(made) {
+    every other: Alignment {
+      if other.keeps_all(self) and other.matches(link.a, link.b) { other.keeps_all(made) }
+    }
+  }
 
   (kept, merged) = (@group_of[link.a], @group_of[link.b])
   Alignment.of(@site, @group_of.map(group => if group == merged { kept } else { group }))

@@ -23,6 +23,13 @@ pub spec fn Climb.is_true_of(self, alignment: Alignment) -> Bool {
     and alignment.matches(@steps[@steps.size - 1].upper, @top)
 }
 
+// No more matches can undo a climb, or join its ends.
+pub proof fn climb_lasts(climb: Climb, earlier: Alignment, later: Alignment) {
+  require climb.is_true_of(earlier), later.keeps_all(earlier)
+  claim climb.is_true_of(later)
+  claim later.group_of[climb.bottom] < later.group_of[climb.top]
+}
+
 // Returns the climb with the fewest steps from one end of the link to the other, or none if the
 // link contradicts nothing.
 pub fn find(alignment: Alignment, link: Link) -> Climb? {

@@ -1,7 +1,7 @@
 // Settles the pins, builds the alignment and judges the old links against it.
 import ./alignment { Alignment }
 import ./old_links { Rejection }
-import ./pins { Conflict, settle }
+import ./pins { Conflict, are_settled, settle, stay_settled }
 import ./scores { OldResults }
 import ./search
 import ./site { Link, Site }
@@ -24,6 +24,13 @@ pub fn correlate(site: Frozen<Site>, pins: [Link], take old_results: OldResults)
       or result.conflicts.any(conflict => conflict.pin == pin)
   }
 
+  // None is both, and a pin is only reported if it really conflicts, with a reason that's true.
+  claim are_settled(pins, result.alignment, result.conflicts)
+
+  // The report counts the kept pins by subtracting.
+  claim result.pins.size - result.conflicts.size
+    == pins.count(pin => result.alignment.matches(pin.a, pin.b))
+
   // The rejected links are exactly the old links that it doesn't keep.
   claim result.rejections.map(rejection => rejection.link)
     == (old old_results.links).filter(link => {
@@ -32,6 +39,7 @@ pub fn correlate(site: Frozen<Site>, pins: [Link], take old_results: OldResults)
 
   pinned = settle(site, pins)
   alignment = search.align(pinned.alignment, old_results.scores)
+  proof stay_settled(pins, pinned.alignment, alignment, pinned.conflicts)
   rejections = old_links.rejected(alignment, old_results.scores, old_results.links)
   Correlation { alignment, pins, conflicts: pinned.conflicts, old_results, rejections }
 }
