@@ -216,20 +216,70 @@ pub fn Alignment.joined(self, link: Link) -> Alignment? {
   Alignment.of(@site, @group_of.map(group => if group == merged { kept } else { group }))
 }
 
+// Some gully has a bed of `upper` directly above a bed of `lower`.
+pub spec fn Alignment.rests_on(self, upper: Int, lower: Int) -> Bool {
+  claim if result { 0 <= lower < upper < @groups.size }
+
+  any bed in 1..@group_of.size {
+    @site.beds[bed - 1].gully == @site.beds[bed].gully
+      and @group_of[bed - 1] == lower
+      and @group_of[bed] == upper
+  }
+}
+
+// The groups are the same, or the gullies show that `lower` is the older.
+pub spec fn Alignment.is_at_or_below(self, lower: Int, upper: Int) -> Bool {
+  decreases max(upper, 0)
+  claim if result { lower <= upper }
+
+  lower == upper or any next in 0..upper { @rests_on(upper, next) and @is_at_or_below(lower, next) }
+}
+
+// The groups are different, and the gullies don't say which is older.
+pub spec fn Alignment.are_unordered(self, one: Int, other: Int) -> Bool {
+  not @is_at_or_below(one, other) and not @is_at_or_below(other, one)
+}
+
 // For each group, itself and all the groups that the gullies show to be below it. Two groups that
 // aren't in each other's sets could be either way round.
 pub fn Alignment.at_or_below(self) -> List<BitSet> {
+  claim @is_tabled_in(result)
+
   var sets = List.filled(@groups.size, BitSet.new())
   for group in 0..@groups.size {
+    invariant every upper in 0..group {
+      every lower in 0..@groups.size { sets[upper].has(lower) == @is_at_or_below(lower, upper) }
+    }
+
     var set = BitSet.of([group])
-    for lower in @next_below(group) { set.add_all(sets[lower]) }
+    beneath = @next_below(group)
+    for at, next in beneath {
+      invariant every lower in 0..@groups.size {
+        set.has(lower)
+          == (lower == group or any done in beneath[..at] { @is_at_or_below(lower, done) })
+      }
+
+      set.add_all(sets[next])
+    }
+
     sets[group] = set
   }
 
   sets
 }
 
+pub spec fn Alignment.is_tabled_in(self, at_or_below: [BitSet]) -> Bool {
+  at_or_below.size == @groups.size and every upper, set in at_or_below {
+    every lower in 0..@groups.size { set.has(lower) == @is_at_or_below(lower, upper) }
+  }
+}
+
 // The groups that come next on the way down, in any of this group's gullies.
 pub fn Alignment.next_below(self, group: GroupId) -> List<GroupId> {
+  claim every lower in result { @rests_on(group, lower) }
+  claim every lower in 0..@groups.size {
+    if @rests_on(group, lower) { result.has(lower) }
+  }
+
   @groups[group].filter_map(bed => @group_of[try @site.bed_below(bed)])
 }

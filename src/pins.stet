@@ -43,8 +43,6 @@ pub fn settle(site: Frozen<Site>, pins: [Link]) -> Pinned {
 
   var alignment = Alignment.unmatched(site), conflicts = List<Conflict>()
   for at, pin in pins {
-    invariant identical(alignment.site, site)
-
     // Nothing but the kept pins has matched any beds, so a climb rests on those pins alone.
     invariant are_settled(pins[..at], alignment, conflicts) and matches_only(alignment, pins[..at])
 

@@ -45,13 +45,22 @@ fn order_section(found: Correlation) -> Text {
   for group, beds in reverse alignment.groups {
     rows.push([
       group_name(group),
-      list_or_dash(Set.of(alignment.next_below(group)).keys().sorted().map(group_name)),
+      list_or_dash(lies_above(alignment, group).map(group_name)),
       score_text(found.old_results.scores.weakest(beds, beds)?.score),
       beds.map(bed => alignment.site.beds[bed].label()).join(" = "),
     ])
   }
 
   line("Shared bed order, from the top down") + indented_table(rows)
+}
+
+fn lies_above(alignment: Alignment, group: GroupId) -> List<GroupId> {
+  claim every lower in result { alignment.rests_on(group, lower) }
+  claim every lower in 0..alignment.groups.size {
+    if alignment.rests_on(group, lower) { result.has(lower) }
+  }
+
+  Set.of(alignment.next_below(group)).keys().sorted()
 }
 
 fn old_links_section(found: Correlation) -> Text {

@@ -60,6 +60,18 @@ pub data ScoredLink { link: Link, score: Score }
 
 // The least alike pair that has a bed from each list, or none if no pair has a score.
 pub fn Scores.weakest(self, one: [BedId], other: [BedId]) -> ScoredLink? {
+  claim if result is some(found) {
+    one.has(found.link.a)
+      and other.has(found.link.b)
+      and @between(found.link.a, found.link.b) == found.score
+  }
+
+  claim every a in one {
+    every b in other {
+      if @between(a, b) is some(score) { result is some(found) and found.score <= score }
+    }
+  }
+
   pairs = one.flat_map(a => other.filter_map(b => {
     ScoredLink { link: Link { a, b }, score: try @between(a, b) }
   }))
