@@ -2,6 +2,8 @@
 import ./alignment { Alignment, GroupId }
 import ./site { BedId, Link }
 
+part proofs/contradiction
+
 // Two beds of one gully.
 pub data Step { lower: BedId, upper: BedId }
 
@@ -34,6 +36,10 @@ pub proof fn climb_lasts(climb: Climb, earlier: Alignment, later: Alignment) {
 // link contradicts nothing.
 pub fn find(alignment: Alignment, link: Link) -> Climb? {
   claim if result is some(climb) { climb.refutes(link, alignment) }
+  claim if result is none {
+    alignment.keeps(link)
+      or alignment.are_unordered(alignment.group_of[link.a], alignment.group_of[link.b])
+  }
 
   group_of = alignment.group_of
   is_rising = group_of[link.a] < group_of[link.b]
@@ -61,26 +67,31 @@ pub fn find(alignment: Alignment, link: Link) -> Climb? {
 // Returns the step that first reached each group, or none if no steps lead to `goal`.
 fn search_upward(alignment: Alignment, start: GroupId, goal: GroupId) -> Map<GroupId, Step>? {
   claim if result is some(found) { found.has(goal) and leads_back(found, alignment, start) }
+  claim if result is none { start == goal or not alignment.is_at_or_below(start, goal) }
 
   group_of = alignment.group_of
   var reached_by = Map<GroupId, Step>(), waiting = Deque<GroupId>()
   waiting.push_back(start)
   while not reached_by.has(goal) {
-    invariant leads_back(reached_by, alignment, start)
-    invariant every group in waiting { group == start or reached_by.has(group) }
+    invariant is_under_way(reached_by, waiting, none, alignment, start, goal)
 
-    from = try waiting.pop_front()
-    for lower in alignment.groups[from] {
-      invariant leads_back(reached_by, alignment, start)
-      invariant every group in waiting { group == start or reached_by.has(group) }
-      invariant from == start or reached_by.has(from)
+    from = waiting.pop_front() else {
+      proof all_are_reached(reached_by, alignment, start, goal, goal)
+      return none
+    }
+
+    beds = alignment.groups[from]
+    for at, lower in beds {
+      invariant is_under_way(reached_by, waiting, from, alignment, start, goal)
+      invariant every bed in beds[..at] { is_climbed(bed, reached_by, alignment, goal) }
 
       var upper = lower
       while alignment.site.bed_above(upper) is some(next) and group_of[next] <= goal {
-        invariant leads_back(reached_by, alignment, start)
-        invariant every group in waiting { group == start or reached_by.has(group) }
-        invariant from == start or reached_by.has(from)
-        invariant upper == lower or alignment.site.is_below(lower, upper)
+        invariant is_under_way(reached_by, waiting, from, alignment, start, goal)
+        invariant every bed in beds[..at] { is_climbed(bed, reached_by, alignment, goal) }
+        invariant upper == lower
+          or (alignment.site.is_below(lower, upper)
+            and is_climbed(lower, reached_by, alignment, goal))
 
         upper = next
         if reached_by.has(group_of[upper]) { continue }
@@ -91,14 +102,4 @@ fn search_upward(alignment: Alignment, start: GroupId, goal: GroupId) -> Map<Gro
   }
 
   reached_by
-}
-
-// Each group was reached by a true step, from `start` or from another group that was reached.
-spec fn leads_back(reached_by: Map<GroupId, Step>, alignment: Alignment, start: GroupId) -> Bool {
-  every group, step in reached_by {
-    alignment.site.is_below(step.lower, step.upper)
-      and alignment.group_of[step.upper] == group
-      and (alignment.group_of[step.lower] == start
-        or reached_by.has(alignment.group_of[step.lower]))
-  }
 }
