@@ -235,6 +235,15 @@ pub spec fn Alignment.is_at_or_below(self, lower: Int, upper: Int) -> Bool {
   lower == upper or any next in 0..upper { @rests_on(upper, next) and @is_at_or_below(lower, next) }
 }
 
+// A group that's at or below one bed is below the higher beds of that gully too.
+pub proof fn Alignment.stays_above(self, group: Int, lower: BedId, upper: BedId) {
+  require lower <= upper < @site.beds.size, @site.beds[lower].gully == @site.beds[upper].gully
+  require @is_at_or_below(group, @group_of[lower])
+  claim @is_at_or_below(group, @group_of[upper])
+
+  if lower < upper { @stays_above(group, lower, upper - 1) }
+}
+
 // The groups are different, and the gullies don't say which is older.
 pub spec fn Alignment.are_unordered(self, one: Int, other: Int) -> Bool {
   not @is_at_or_below(one, other) and not @is_at_or_below(other, one)

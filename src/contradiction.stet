@@ -36,10 +36,9 @@ pub proof fn climb_lasts(climb: Climb, earlier: Alignment, later: Alignment) {
 // link contradicts nothing.
 pub fn find(alignment: Alignment, link: Link) -> Climb? {
   claim if result is some(climb) { climb.refutes(link, alignment) }
-  claim if result is none {
-    alignment.keeps(link)
-      or alignment.are_unordered(alignment.group_of[link.a], alignment.group_of[link.b])
-  }
+  claim (result is none)
+    == (alignment.keeps(link)
+      or alignment.are_unordered(alignment.group_of[link.a], alignment.group_of[link.b]))
 
   group_of = alignment.group_of
   is_rising = group_of[link.a] < group_of[link.b]
@@ -61,7 +60,9 @@ pub fn find(alignment: Alignment, link: Link) -> Climb? {
     group = group_of[step.lower]
   }
 
-  Climb { bottom, steps: steps.reversed(), top }
+  climb = Climb { bottom, steps: steps.reversed(), top }
+  proof climb_orders(climb, alignment, climb.steps.size - 1)
+  climb
 }
 
 // Returns the step that first reached each group, or none if no steps lead to `goal`.

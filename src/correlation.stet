@@ -37,6 +37,15 @@ pub fn correlate(site: Frozen<Site>, pins: [Link], take old_results: OldResults)
       result.alignment.group_of[link.a] != result.alignment.group_of[link.b]
     })
 
+  claim every rejection in result.rejections {
+    rejection.is_true_of(result.alignment, old old_results.scores)
+  }
+
+  // The report counts the kept links by subtracting, and prints the old module's own scores.
+  claim identical(result.old_results, old old_results)
+  claim result.old_results.links.size - result.rejections.size
+    == result.old_results.links.count(link => result.alignment.matches(link.a, link.b))
+
   pinned = settle(site, pins)
   alignment = search.align(pinned.alignment, old_results.scores)
   proof stay_settled(pins, pinned.alignment, alignment, pinned.conflicts)

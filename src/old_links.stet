@@ -2,6 +2,7 @@
 import ./alignment { Alignment }
 import ./contradiction { Climb }
 import ./scores { ScoredLink, Scores }
+import ./search { is_finished }
 import ./site { Link }
 
 pub type Reason =
@@ -10,8 +11,20 @@ pub type Reason =
 
 pub data Rejection { link: Link, reason: Reason }
 
-// `alignment` has to be a finished search's, which leaves alike groups apart only if it must.
+pub spec fn Rejection.is_true_of(self, alignment: Alignment, scores: Scores) -> Bool {
+  match @reason {
+    :contradicts(climb) => climb.refutes(@link, alignment)
+    :unlike(weakest) => alignment.matches(@link.a, weakest.link.a)
+      and alignment.matches(@link.b, weakest.link.b)
+      and scores.score_of(weakest.link.a, weakest.link.b) == weakest.score
+      and weakest.score < scores.threshold
+      and alignment.are_unordered(alignment.group_of[@link.a], alignment.group_of[@link.b])
+  }
+}
+
 pub fn rejected(alignment: Alignment, scores: Scores, links: [Link]) -> List<Rejection> {
+  proved require is_finished(alignment, scores)
+  claim every rejection in result { rejection.is_true_of(alignment, scores) }
   claim result.map(rejection => rejection.link)
     == links.filter(link => { alignment.group_of[link.a] != alignment.group_of[link.b] })
 
@@ -20,6 +33,9 @@ pub fn rejected(alignment: Alignment, scores: Scores, links: [Link]) -> List<Rej
 }
 
 fn reason_against(alignment: Alignment, scores: Scores, link: Link) -> Reason {
+  proved require is_finished(alignment, scores), not alignment.matches(link.a, link.b)
+  claim Rejection { link, reason: result }.is_true_of(alignment, scores)
+
   if contradiction.find(alignment, link) is some(climb) { return :contradicts(climb) }
 
   weakest = scores.weakest(alignment.matched_with(link.a), alignment.matched_with(link.b))

@@ -1,6 +1,5 @@
 import random
 import ./fixtures { has_contradiction, links_in, scores_by, scores_for, site_with, with_link }
-import ./search
 
 test "a chain of alike beds isn't followed to an unlike one" {
   site = site_with([1, 1, 1])

@@ -54,7 +54,16 @@ fn checked_score(score: F64?) -> Score? {
 }
 
 // Returns none for beds of one gully, and for beds with no oxide to compare.
-pub fn Scores.between(self, a: BedId, b: BedId) -> Score? { try @rows[max(a, b)].get(min(a, b)) }
+pub fn Scores.between(self, a: BedId, b: BedId) -> Score? {
+  claim result == @score_of(a, b)
+
+  try @rows[max(a, b)].get(min(a, b))
+}
+
+pub spec fn Scores.score_of(self, a: BedId, b: BedId) -> Score? {
+  (earlier, later) = if a < b { (a, b) } else { (b, a) }
+  if later < @rows.size and earlier < @rows[later].size { @rows[later][earlier] } else { none }
+}
 
 pub data ScoredLink { link: Link, score: Score }
 
@@ -63,18 +72,26 @@ pub fn Scores.weakest(self, one: [BedId], other: [BedId]) -> ScoredLink? {
   claim if result is some(found) {
     one.has(found.link.a)
       and other.has(found.link.b)
-      and @between(found.link.a, found.link.b) == found.score
+      and @score_of(found.link.a, found.link.b) == found.score
   }
 
   claim every a in one {
     every b in other {
-      if @between(a, b) is some(score) { result is some(found) and found.score <= score }
+      if @score_of(a, b) is some(score) { result is some(found) and found.score <= score }
     }
   }
 
   pairs = one.flat_map(a => other.filter_map(b => {
     ScoredLink { link: Link { a, b }, score: try @between(a, b) }
   }))
+
+  prove every a in one {
+    every b in other {
+      if @score_of(a, b) is some(score) {
+        any pair in pairs { pair.score == score }
+      }
+    }
+  }
 
   pairs.min_by(pair => pair.score)
 }
@@ -85,13 +102,53 @@ const gain_per_score = 1_000_000.0
 // What's gained by having two beds in one group: how far their score is above the threshold. It's
 // positive from the threshold up, where the old module would link them too, and negative below it.
 pub fn Scores.gain(self, a: BedId, b: BedId) -> Int {
+  claim if @score_of(a, b) is some(score) {
+    if score >= @threshold { result > 0 } else { result < 0 }
+  } else {
+    result == 0
+  }
+
   score = @between(a, b) else return 0
   margin = ((score - @threshold).abs() * gain_per_score).to_int() else panic("scores are finite")
   if score >= @threshold { margin + 1 } else { -margin - 1 }
 }
 
+// Some pair with a bed from each list has a score, and no such pair's is below the threshold.
+pub spec fn Scores.are_all_alike(self, one: [BedId], other: [BedId]) -> Bool {
+  (any a in one {
+    any b in other { @score_of(a, b) is not none }
+  })
+    and every a in one {
+      every b in other {
+        if @score_of(a, b) is some(score) { score >= @threshold }
+      }
+    }
+}
+
 pub fn Scores.gain_between(self, one: [BedId], other: [BedId]) -> Int {
-  one.sum(a => other.sum(b => @gain(a, b)))
+  claim if @are_all_alike(one, other) { result > 0 }
+
+  var total = 0
+  for i, a in one {
+    invariant if @are_all_alike(one, other) {
+      total > 0
+        or (total == 0 and every done in one[..i] {
+          every b in other { @score_of(done, b) is none }
+        })
+    }
+
+    spec before = total
+    for j, b in other {
+      invariant if @are_all_alike(one, other) {
+        total > before
+          or (total == before and every done in other[..j] { @score_of(a, done) is none })
+      }
+
+      total += @gain(a, b)
+    }
+  }
+
+  total
 }
 
 // The gain of every pair of beds that share a group. The search tries to make this large.

@@ -5,10 +5,27 @@ import ./refit { refit }
 import ./scores { Scores }
 import ./site { Link }
 
+part proofs/search
+
+// No two groups that are alike throughout are left apart, unless the gullies order them.
+pub spec fn is_finished(alignment: Alignment, scores: Scores) -> Bool {
+  every upper in 0..alignment.groups.size {
+    every lower in 0..upper { not should_join(alignment, scores, upper, lower) }
+  }
+}
+
+pub spec fn should_join(alignment: Alignment, scores: Scores, one: Int, other: Int) -> Bool {
+  0 <= one < alignment.groups.size
+    and 0 <= other < alignment.groups.size
+    and alignment.are_unordered(one, other)
+    and scores.are_all_alike(alignment.groups[one], alignment.groups[other])
+}
+
 // Adds chemical matches to the ones that the pins make.
 pub fn align(pinned: Alignment, scores: Scores) -> Alignment {
   // Chemistry never overrules a pin.
   claim result.keeps_all(pinned)
+  claim is_finished(result, scores)
 
   is_pinned = pinned.group_of.map(group => pinned.groups[group].size > 1)
 
@@ -23,8 +40,9 @@ pub fn align(pinned: Alignment, scores: Scores) -> Alignment {
       if merit(refitted, scores) > merit(best, scores) { best = refitted }
     }
 
-    best = join_alike_groups(best, scores)
-    if merit(best, scores) == before { return best }
+    joined = join_alike_groups(best, scores)
+    if merit(best, scores) == before and joined.group_of == best.group_of { return best }
+    best = joined
   }
 }
 
@@ -36,12 +54,19 @@ fn merit(alignment: Alignment, scores: Scores) -> (Int, Int) {
 
 // Merges whole groups. A refit can't, since it moves one bed of a group at a time, and no pinned
 // bed.
-fn join_alike_groups(take start: Alignment, scores: Scores) -> Alignment {
-  claim result.keeps_all(old start)
+fn join_alike_groups(start: Alignment, scores: Scores) -> Alignment {
+  claim result.keeps_all(start)
+  claim if result.group_of == start.group_of { is_finished(start, scores) }
 
   links = alike_groups(start, scores)
   var current = start
-  for link in links {
+  for at, link in links {
+    invariant current.keeps_all(start)
+    invariant not start.keeps_all(current)
+      or (identical(current, start) and every done in links[..at] {
+        not should_join(start, scores, start.group_of[done.a], start.group_of[done.b])
+      })
+
     if current.keeps(link) or contradiction.find(current, link) is not none { continue }
     if scores.gain_between(current.matched_with(link.a), current.matched_with(link.b)) > 0 {
       current = current.joined(link) else panic("nothing contradicts the link")
@@ -53,10 +78,28 @@ fn join_alike_groups(take start: Alignment, scores: Scores) -> Alignment {
 
 // Returns a link between each two groups that would gain from being one, best first.
 fn alike_groups(alignment: Alignment, scores: Scores) -> List<Link> {
+  claim every link in result {
+    link.a < alignment.group_of.size and link.b < alignment.group_of.size
+  }
+
+  claim every upper in 0..alignment.groups.size {
+    every lower in 0..upper {
+      if should_join(alignment, scores, upper, lower) {
+        any link in result {
+          alignment.group_of[link.a] == upper and alignment.group_of[link.b] == lower
+        }
+      }
+    }
+  }
+
   at_or_below = alignment.at_or_below()
   var found = List<(Int, Link)>()
   for upper, one in alignment.groups {
     for lower, other in alignment.groups[..upper] {
+      invariant are_in_site(found, alignment)
+      invariant every done in 0..upper { has_joins(found, alignment, scores, done, done) }
+      invariant has_joins(found, alignment, scores, upper, lower)
+
       if at_or_below[upper].has(lower) { continue }
       gain = scores.gain_between(one, other)
       if gain > 0 { found.push((gain, Link { a: one[0], b: other[0] })) }
@@ -64,5 +107,9 @@ fn alike_groups(alignment: Alignment, scores: Scores) -> List<Link> {
   }
 
   found.sort_by_int(((gain, _)) => -gain)
+  prove every upper in 0..alignment.groups.size {
+    has_joins(found, alignment, scores, upper, upper)
+  }
+
   found.map(((_, link)) => link)
 }

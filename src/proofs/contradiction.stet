@@ -64,3 +64,20 @@ proof fn all_are_reached(
 
   if end > 0 { all_are_reached(reached_by, alignment, start, goal, end - 1) }
 }
+
+// The gullies order the groups that a climb passes through.
+proof fn climb_orders(climb: Climb, alignment: Alignment, at: Int) {
+  require climb.is_true_of(alignment), 0 <= at < climb.steps.size
+  claim alignment.group_of[climb.bottom] < alignment.group_of[climb.steps[at].upper]
+  claim alignment.is_at_or_below(
+    alignment.group_of[climb.bottom],
+    alignment.group_of[climb.steps[at].upper],
+  )
+
+  if at > 0 { climb_orders(climb, alignment, at - 1) }
+  alignment.stays_above(
+    alignment.group_of[climb.bottom],
+    climb.steps[at].lower,
+    climb.steps[at].upper,
+  )
+}
