@@ -6,6 +6,8 @@ import bitset { BitSet }
 import graph
 import ./site { BedId, Link, Site }
 
+part proofs/alignment
+
 // A position in the shared order, which starts from the bottom.
 pub type GroupId = Size
 
@@ -59,6 +61,34 @@ pub fn Alignment.of(site: Frozen<Site>, labels: [Size]) -> Alignment? {
   Alignment { site, group_of, groups }
 }
 
+// A level for each bed. Levels are compared by their first number, and then by their second.
+pub spec data Levels { of_bed: List<(Int, Int)> }
+
+// Beds with the same label can be put on one level, without contradicting any gully.
+pub spec fn is_consistent(site: Site, labels: [Size]) -> Bool {
+  any levels: Levels { are_levels_of(levels, site, labels) }
+}
+
+pub spec fn are_levels_of(levels: Levels, site: Site, labels: [Size]) -> Bool {
+  level = levels.of_bed
+  level.size == labels.size == site.beds.size
+    and (every a in 0..level.size {
+      every b in 0..level.size {
+        if labels[a] == labels[b] { level[a] == level[b] }
+      }
+    })
+    and every bed in 1..level.size {
+      if site.beds[bed - 1].gully == site.beds[bed].gully { level[bed - 1] < level[bed] }
+    }
+}
+
+// The same as `of`, for labels that are proved to make no loop.
+pub fn Alignment.of_consistent(site: Frozen<Site>, labels: [Size]) -> Alignment {
+  proved require is_consistent(site, labels)
+
+  Alignment.of(site, labels) else panic("the graph library reports a loop only if there is one")
+}
+
 // Puts each bed in a group of its own.
 pub fn Alignment.unmatched(site: Frozen<Site>) -> Alignment {
   claim identical(result.site, site)
@@ -66,8 +96,9 @@ pub fn Alignment.unmatched(site: Frozen<Site>) -> Alignment {
     every b in 0..a { result.group_of[a] != result.group_of[b] }
   }
 
-  Alignment.of(site, List.filled_by(site.beds.size, bed => Size(bed)))
-    else panic("gullies that aren't linked can't disagree")
+  labels = List.filled_by(site.beds.size, bed => Size(bed))
+  prove are_levels_of(Levels { of_bed: labels.map(label => (0, Int(label))) }, site, labels)
+  Alignment.of_consistent(site, labels)
 }
 
 // Lists the labels that are in use from the bottom up, or returns none if they form a loop.
@@ -201,19 +232,43 @@ pub spec fn Alignment.keeps_all(self, earlier: Alignment) -> Bool {
   }
 }
 
-// Merges the groups of the link's two beds. Returns none if a bed would then lie above itself.
-pub fn Alignment.joined(self, link: Link) -> Alignment? {
-  claim if result is some(made) { made.keeps_all(self) and made.keeps(link) }
+// Merges the groups of the link's two beds.
+pub fn Alignment.joined(self, link: Link) -> Alignment {
+  proved require @can_join(link)
+  claim result.keeps_all(self) and result.keeps(link)
 
   // It matches nothing else.
-  claim if result is some(made) {
-    every other: Alignment {
-      if other.keeps_all(self) and other.matches(link.a, link.b) { other.keeps_all(made) }
-    }
+  claim every other: Alignment {
+    if other.keeps_all(self) and other.matches(link.a, link.b) { other.keeps_all(result) }
   }
 
   (kept, merged) = (@group_of[link.a], @group_of[link.b])
-  Alignment.of(@site, @group_of.map(group => if group == merged { kept } else { group }))
+  labels = @group_of.map(group => if group == merged { kept } else { group })
+  proof @merges_are_consistent([Merge { from: merged, into: kept }], labels)
+  Alignment.of_consistent(@site, labels)
+}
+
+pub spec fn Alignment.can_join(self, link: Link) -> Bool {
+  link.a < @group_of.size
+    and link.b < @group_of.size
+    and (@matches(link.a, link.b) or @are_unordered(@group_of[link.a], @group_of[link.b]))
+}
+
+pub data Merge { from: GroupId, into: GroupId }
+
+// No merge joins two groups that the gullies order, or lies at or below an earlier merge.
+pub spec fn Alignment.can_merge(self, merges: [Merge]) -> Bool {
+  every at, merge in merges {
+    (merge.from == merge.into or @are_unordered(merge.from, merge.into))
+      and every earlier in 0..at {
+        not @is_under_merge(merge.from, merges[earlier])
+          and not @is_under_merge(merge.into, merges[earlier])
+      }
+  }
+}
+
+pub spec fn Alignment.is_under_merge(self, group: Int, merge: Merge) -> Bool {
+  @is_at_or_below(group, merge.from) or @is_at_or_below(group, merge.into)
 }
 
 // Some gully has a bed of `upper` directly above a bed of `lower`.

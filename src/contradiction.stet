@@ -36,9 +36,7 @@ pub proof fn climb_lasts(climb: Climb, earlier: Alignment, later: Alignment) {
 // link contradicts nothing.
 pub fn find(alignment: Alignment, link: Link) -> Climb? {
   claim if result is some(climb) { climb.refutes(link, alignment) }
-  claim (result is none)
-    == (alignment.keeps(link)
-      or alignment.are_unordered(alignment.group_of[link.a], alignment.group_of[link.b]))
+  claim (result is none) == alignment.can_join(link)
 
   group_of = alignment.group_of
   is_rising = group_of[link.a] < group_of[link.b]

@@ -9,7 +9,7 @@ test "a link has steps against it exactly when it's impossible, and each step is
     found = find(current, link)
     expect (found is not none) == has_contradiction(site, with_link(current.group_of, link))
     climb = found else {
-      current = current.joined(link) else panic("nothing contradicts the link")
+      current = current.joined(link)
       continue
     }
 

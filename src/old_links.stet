@@ -38,6 +38,11 @@ fn reason_against(alignment: Alignment, scores: Scores, link: Link) -> Reason {
 
   if contradiction.find(alignment, link) is some(climb) { return :contradicts(climb) }
 
-  weakest = scores.weakest(alignment.matched_with(link.a), alignment.matched_with(link.b))
+  (one, other) = (alignment.matched_with(link.a), alignment.matched_with(link.b))
+
+  // The search would have joined the groups if no pair were below the threshold.
+  prove not scores.are_all_alike(one, other) or not scores.are_all_alike(other, one)
+  prove not scores.are_all_alike(one, other)
+  weakest = scores.weakest(one, other)
   :unlike(weakest else panic("an old link has a score"))
 }

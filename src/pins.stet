@@ -51,7 +51,7 @@ pub fn settle(site: Frozen<Site>, pins: [Link]) -> Pinned {
       proof after_conflict(pins[..at], alignment, conflicts, Conflict { pin, climb })
       conflicts.push(Conflict { pin, climb })
     } else {
-      alignment = alignment.joined(pin) else panic("nothing contradicts the pin")
+      alignment = alignment.joined(pin)
       proof after_join(pins[..at], before, alignment, conflicts, pin)
     }
   }

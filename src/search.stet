@@ -69,7 +69,7 @@ fn join_alike_groups(start: Alignment, scores: Scores) -> Alignment {
 
     if current.keeps(link) or contradiction.find(current, link) is not none { continue }
     if scores.gain_between(current.matched_with(link.a), current.matched_with(link.b)) > 0 {
-      current = current.joined(link) else panic("nothing contradicts the link")
+      current = current.joined(link)
     }
   }
 
