@@ -4,9 +4,11 @@
 // sequence would let its arbitrary choices forbid good matches. This climbs the gully instead, and
 // keeps track of the groups that each way of matching the beds so far has really passed.
 import bitset { BitSet }
-import ./alignment { Alignment, GroupId }
+import ./alignment { Alignment, GroupId, Levels, Merge, are_levels_of, is_consistent }
 import ./scores { Scores }
-import ./site { BedId, Gully }
+import ./site { BedId, Gully, Site }
+
+part proofs/refit
 
 // How many partial fits are carried from one bed to the next. A refit is the best possible unless
 // there are more, and without a limit their number could grow exponentially.
@@ -23,6 +25,7 @@ data Fit {
 
 pub fn refit(current: Alignment, scores: Scores, gully: Gully, is_pinned: [Bool]) -> Alignment {
   require is_pinned.size == current.site.beds.size
+  proved require current.site.has_gully(gully)
   claim identical(result.site, current.site)
 
   // Pinned beds stay together.
@@ -35,39 +38,62 @@ pub fn refit(current: Alignment, scores: Scores, gully: Gully, is_pinned: [Bool]
   }
 
   free_beds = gully.beds().filter(bed => not is_pinned[bed])
+  prove are_rising(free_beds, current.site)
   new_groups = List.filled_by(free_beds.size, at => some(GroupId(current.groups.size + at)))
-  removed = moved(current, free_beds, new_groups) else panic("splitting groups can't make a loop")
-  moved(removed, free_beds, best_fit(removed, scores, free_beds).groups)
-    else panic("a fit never returns to a group that it passed")
+  split = moved(current, free_beds, new_groups)
+  proof split_is_consistent(current, free_beds, new_groups, split)
+  removed = Alignment.of_consistent(current.site, split)
+
+  fit = best_fit(removed, scores, free_beds)
+  fitted = moved(removed, free_beds, fit.groups)
+  proof fit_is_consistent(removed, free_beds, fit.groups, fitted)
+  Alignment.of_consistent(current.site, fitted)
 }
 
-// Moves each of the beds to its destination, if it has one.
-fn moved(from: Alignment, beds: [BedId], destinations: [GroupId?]) -> Alignment? {
+// Labels each bed with its group, or with its destination if it's one of `beds` and has one.
+fn moved(from: Alignment, beds: [BedId], destinations: [GroupId?]) -> List<Size> {
+  claim are_moved(result, from, beds, destinations)
+
   var labels = copy from.group_of
   for at, bed in beds {
-    invariant every other, label in labels { beds.has(other) or label == from.group_of[other] }
-
     if destinations[at] is some(group) { labels[bed] = group }
   }
 
-  Alignment.of(from.site, labels)
+  labels
 }
 
 fn best_fit(removed: Alignment, scores: Scores, free_beds: [BedId]) -> Fit {
+  claim result.groups.size == free_beds.size and is_sound(result.groups, removed, free_beds)
+
   at_or_below = removed.at_or_below()
   choices = free_beds.map(bed => possible_matches(removed, at_or_below, scores, bed))
 
   // Fits are compared only on the groups that a higher bed could join, which leaves far fewer.
   var wanted_above = List.filled(choices.size, BitSet.new())
   for at in reverse 1..choices.size {
+    invariant every upper in max(at, 1)..choices.size {
+      covers(wanted_above[upper - 1], wanted_above[upper], choices[upper])
+    }
+
     var wanted = copy wanted_above[at]
-    for choice in choices[at] { wanted.add(choice.group) }
+    for count, choice in choices[at] {
+      invariant covers(wanted, wanted_above[at], choices[at][..count])
+
+      wanted.add(choice.group)
+    }
+
     wanted_above[at - 1] = wanted
   }
 
   var fits: List<Fit> = [Fit {}]
   for at, matches in choices {
+    invariant every fit in fits {
+      fit.groups.size == at and is_sound(fit.groups, removed, free_beds)
+    }
+
+    spec before = fits
     fits = extended(fits, matches, at_or_below, wanted_above[at])
+    proof stay_sound(before, fits, matches, at_or_below, removed, free_beds, at)
   }
 
   fits[0]
@@ -80,6 +106,9 @@ fn possible_matches(
   scores: Scores,
   bed: BedId,
 ) -> List<Match> {
+  proved require removed.is_tabled_in(at_or_below)
+  claim are_open_to(result, removed, bed)
+
   own = removed.group_of[bed]
   var matches = List<Match>()
   for group, members in removed.groups {
@@ -97,8 +126,21 @@ data Extension { fit: Size, added: Match?, gain: Int }
 // Extends the fits by one bed, and returns those worth keeping, best first. A fit is dropped if
 // another gains as much and has passed no group that this one hasn't.
 fn extended(fits: [Fit], matches: [Match], at_or_below: [BitSet], wanted: BitSet) -> List<Fit> {
+  proved require every fit in fits {
+    fit.has_noted_all(wanted, at_or_below)
+      and every each in matches { fit.has_noted(each.group, at_or_below) }
+  }
+
+  claim every longer in result {
+    any fit in fits { longer.extends(fit, matches, at_or_below) }
+  }
+
+  claim every longer in result { longer.has_noted_all(wanted, at_or_below) }
+
   var kept = List<Fit>()
   for extension in extensions_best_first(fits, matches) {
+    invariant every longer in kept { longer.has_noted_all(wanted, at_or_below) }
+
     fit = fits[extension.fit]
     var passed = fit.passed
     if extension.added is some(added) { passed.add_all(at_or_below[added.group]) }
@@ -113,6 +155,13 @@ fn extended(fits: [Fit], matches: [Match], at_or_below: [BitSet], wanted: BitSet
 }
 
 fn extensions_best_first(fits: [Fit], matches: [Match]) -> List<Extension> {
+  claim every extension in result {
+    extension.fit < fits.size
+      and if extension.added is some(added) {
+        matches.has(added) and not fits[extension.fit].passed.has(added.group)
+      }
+  }
+
   var extensions = List<Extension>()
   for at, fit in fits {
     extensions.push(Extension { fit: at, added: none, gain: fit.gain })

@@ -71,7 +71,15 @@ pub fn Site.bed_below(self, bed: BedId) -> BedId? {
   if bed > 0 and @beds[bed - 1].gully == @beds[bed].gully { bed - 1 } else { none }
 }
 
+// The range holds beds of one gully only.
+pub spec fn Site.has_gully(self, gully: Gully) -> Bool {
+  gully.first < gully.end <= @beds.size
+    and every bed in gully.first..gully.end { @beds[bed].gully == @beds[gully.first].gully }
+}
+
 pub fn Site.gullies(self) -> List<Gully> {
+  claim every gully in result { @has_gully(gully) }
+
   var gullies = List<Gully>(), first = 0
   for bed in 0..@beds.size {
     if @bed_above(bed) is none {

@@ -66,7 +66,7 @@ proof fn Alignment.level_rises(self, merges: [Merge], lower: Int, upper: Int) {
   }
 }
 
-proof fn Alignment.below_is_transitive(self, lower: Int, middle: Int, upper: Int) {
+pub proof fn Alignment.below_is_transitive(self, lower: Int, middle: Int, upper: Int) {
   decreases max(upper, 0)
   require @is_at_or_below(lower, middle), @is_at_or_below(middle, upper)
   claim @is_at_or_below(lower, upper)
