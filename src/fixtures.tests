@@ -1,4 +1,5 @@
 // Small sites for the tests. Gullies are named A, B, C…, and "B2" is the second bed up in B.
+import random { Rng }
 import ./scores { Score, Scores }
 import ./site { Bed, BedId, Height, Link, Site }
 
@@ -78,6 +79,33 @@ pub fn scores_by(site: Site, percent: fn(Link) -> Int) -> Scores {
   }
 
   Scores { rows, threshold: 0.9 }
+}
+
+// Up to eight gullies of uneven depth, with up to eight beds each.
+pub fn random_site(edit rng: Rng) -> Frozen<Site> {
+  max_beds = 1 + rng.below(8)
+  site_with(List.filled_by(1 + rng.below(8), _ => 1 + rng.below(max_beds)))
+}
+
+pub fn random_links(site: Site, max_count: Size, edit rng: Rng) -> List<Link> {
+  bed_count = site.beds.size
+  List.filled_by(rng.below(max_count + 1), _ => Link {
+    a: rng.below(bed_count),
+    b: rng.below(bed_count),
+  })
+}
+
+// Scores around the threshold, from all tied with it to widely spread. Up to 90% are missing.
+pub fn patchy_scores(site: Site, edit rng: Rng) -> Scores {
+  (spread, missing_tenths) = (rng.below(11), rng.below(10))
+  var scores = scores_by(site, _ => 90 - spread + rng.below(2 * spread + 1))
+  for edit row in scores.rows {
+    for edit score in row {
+      if rng.below(10) < missing_tenths { score = none }
+    }
+  }
+
+  scores
 }
 
 // Gives the listed links their scores, and every other pair 50.

@@ -12,7 +12,7 @@ part proofs/refit
 
 // How many partial fits are carried from one bed to the next. A refit is the best possible unless
 // there are more, and without a limit their number could grow exponentially.
-const max_fits = 64
+const default_max_fits = 64
 
 data Match { group: GroupId, gain: Int }
 
@@ -23,7 +23,13 @@ data Fit {
   passed: BitSet = BitSet.new(),  // the groups that a higher bed can no longer join
 }
 
-pub fn refit(current: Alignment, scores: Scores, gully: Gully, is_pinned: [Bool]) -> Alignment {
+pub fn refit(
+  current: Alignment,
+  scores: Scores,
+  gully: Gully,
+  is_pinned: [Bool],
+  max_fits: Int = default_max_fits,
+) -> Alignment {
   require is_pinned.size == current.site.beds.size
   proved require current.site.has_gully(gully)
   claim identical(result.site, current.site)
@@ -44,7 +50,7 @@ pub fn refit(current: Alignment, scores: Scores, gully: Gully, is_pinned: [Bool]
   proof split_is_consistent(current, free_beds, new_groups, split)
   removed = Alignment.of_consistent(current.site, split)
 
-  fit = best_fit(removed, scores, free_beds)
+  fit = best_fit(removed, scores, free_beds, max_fits)
   fitted = moved(removed, free_beds, fit.groups)
   proof fit_is_consistent(removed, free_beds, fit.groups, fitted)
   Alignment.of_consistent(current.site, fitted)
@@ -62,7 +68,7 @@ fn moved(from: Alignment, beds: [BedId], destinations: [GroupId?]) -> List<Size>
   labels
 }
 
-fn best_fit(removed: Alignment, scores: Scores, free_beds: [BedId]) -> Fit {
+fn best_fit(removed: Alignment, scores: Scores, free_beds: [BedId], max_fits: Int) -> Fit {
   claim result.groups.size == free_beds.size and is_sound(result.groups, removed, free_beds)
 
   at_or_below = removed.at_or_below()
@@ -92,7 +98,7 @@ fn best_fit(removed: Alignment, scores: Scores, free_beds: [BedId]) -> Fit {
     }
 
     spec before = fits
-    fits = extended(fits, matches, at_or_below, wanted_above[at])
+    fits = extended(fits, matches, at_or_below, wanted_above[at], max_fits)
     proof stay_sound(before, fits, matches, at_or_below, removed, free_beds, at)
   }
 
@@ -125,7 +131,13 @@ data Extension { fit: Size, added: Match?, gain: Int }
 
 // Extends the fits by one bed, and returns those worth keeping, best first. A fit is dropped if
 // another gains as much and has passed no group that this one hasn't.
-fn extended(fits: [Fit], matches: [Match], at_or_below: [BitSet], wanted: BitSet) -> List<Fit> {
+fn extended(
+  fits: [Fit],
+  matches: [Match],
+  at_or_below: [BitSet],
+  wanted: BitSet,
+  max_fits: Int,
+) -> List<Fit> {
   proved require every fit in fits {
     fit.has_noted_all(wanted, at_or_below)
       and every each in matches { fit.has_noted(each.group, at_or_below) }
@@ -136,6 +148,9 @@ fn extended(fits: [Fit], matches: [Match], at_or_below: [BitSet], wanted: BitSet
   }
 
   claim every longer in result { longer.has_noted_all(wanted, at_or_below) }
+
+  // The limit holds, and it never leaves nothing to go on with.
+  claim if max_fits > 0 and not fits.is_empty() { 1 <= result.size <= max_fits }
 
   var kept = List<Fit>()
   for extension in extensions_best_first(fits, matches) {
@@ -155,6 +170,7 @@ fn extended(fits: [Fit], matches: [Match], at_or_below: [BitSet], wanted: BitSet
 }
 
 fn extensions_best_first(fits: [Fit], matches: [Match]) -> List<Extension> {
+  claim result.size >= fits.size
   claim every extension in result {
     extension.fit < fits.size
       and if extension.added is some(added) {
