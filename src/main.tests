@@ -1,6 +1,9 @@
+import random
 import system { FakeDisk, FakeEnv, FakeLog, FakeStdout }
 import ./old_module { Comparison, OldModule }
+import ./printed { expect_true_report }
 import ./site { Analysis }
+import ./surveys { Survey }
 
 fn disk_with_sheets() -> FakeDisk {
   var disk = FakeDisk.new()
@@ -70,4 +73,20 @@ BrokenModule is OldModule {
 test "an exception in the old module exits with 4" with OldModule = BrokenModule {} {
   Env.arguments = ["beds"]
   expect main() == 4 and Log.lines == ["ashlink: the old module failed: KeyError"]
+}
+
+fn report_on(survey: Survey) -> Text {
+  Fs.files["beds"] = survey.beds_sheet().into_bytes()
+  Fs.files["pins"] = survey.pins_sheet().into_bytes()
+  Fs.files["fossils"] = survey.fossils_sheet().into_bytes()
+  Env.arguments = ["beds", "--pins", "pins", "--fossils", "fossils"]
+  Stdout.out.clear()
+  with OldModule = survey { expect main() == 0 }
+  Stdout.out.utf8_lossy()
+}
+
+test "all that the report says is true of the sheets and the old module's answers" (seed: u32) {
+  var rng = random.new(seed)
+  survey = Survey.drawn(edit rng)
+  expect_true_report(report_on(survey), survey)
 }

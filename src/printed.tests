@@ -1,0 +1,198 @@
+// Reads a printed report back, and expects each thing that it says to be true of the survey.
+import ./surveys { Find, Pair, Survey, threshold_percent }
+
+// `level_of` has each bed's group as it was printed, from 1 at the bottom.
+type Reading { survey: Survey, level_of: List<Int> }
+
+pub fn expect_true_report(report: Str, survey: Survey) {
+  rows = section(report, "Shared bed order")[2..].map(cells).reversed()
+  reading = read_groups(rows, survey)
+  reading.expect_columns(rows)
+  reading.expect_pins(section(report, "Pins"))
+  reading.expect_links(section(report, "Old links"))
+  reading.expect_fossils(section(report, "Fossils"))
+
+  gully_count = Set.of(survey.beds.map(bed => bed.gully)).size
+  expect report.words().filter_map(word => word.to_int())[..2] == [survey.beds.size, gully_count]
+}
+
+fn section(report: Str, title: Str) -> List<Text> {
+  text = report.split_text("\n\n").first_where(each => each.starts_with(title)) else return []
+  text.lines().map(line => "{line.trim()}")
+}
+
+fn cells(row: Str) -> List<Text> {
+  row.split_text("  ").map(cell => "{cell.trim()}").filter(cell => not cell.is_empty())
+}
+
+fn bed_labeled(survey: Survey, label: Str) -> Size {
+  survey.beds.find_where(bed => bed.label() == label) else panic("there's no such bed")
+}
+
+fn score_text(percent: Int?) -> Text {
+  known = percent else return "-"
+  "{known / 100}.{(known % 100).zero_pad(2)}0"
+}
+
+fn read_groups(rows: [List<Text>], survey: Survey) -> Reading {
+  var level_of = List.filled(survey.beds.size, 0)
+  for at, row in rows {
+    for label in row[3].split_text(" = ") {
+      bed = bed_labeled(survey, label)
+      expect level_of[bed] == 0
+      level_of[bed] = at + 1
+    }
+  }
+
+  expect not level_of.has(0)
+  for a, one in survey.beds {
+    for b, other in survey.beds {
+      if one.is_below(other) { expect level_of[a] < level_of[b] }
+    }
+  }
+
+  Reading { survey, level_of }
+}
+
+fn Reading.beds_where(self, is_wanted: fn(Size) -> Bool) -> List<Size> {
+  List.filled_by(@level_of.size, bed => Size(bed)).filter(is_wanted)
+}
+
+fn Reading.bed_below(self, find: Find) -> Size? {
+  beds = @survey.beds
+  @beds_where(bed => beds[bed].is_below(find)).max_by(bed => beds[bed].height)
+}
+
+fn Reading.bed_above(self, find: Find) -> Size? {
+  beds = @survey.beds
+  @beds_where(bed => find.is_below(beds[bed])).min_by(bed => beds[bed].height)
+}
+
+fn Reading.lowest_percent(self, level: Int, other_level: Int) -> Int? {
+  @survey.percents
+    .filter_map((pair, percent) => {
+      if @level_of[pair.a] == level and @level_of[pair.b] == other_level { percent } else { none }
+    })
+    .min()
+}
+
+fn Reading.expect_columns(self, rows: [List<Text>]) {
+  for at, row in rows {
+    level = at + 1
+    members = @beds_where(bed => @level_of[bed] == level)
+    var beneath = members.filter_map(bed => @level_of[try @bed_below(@survey.beds[bed])]).sorted()
+    beneath.dedup()
+    lies_above: Text = if beneath.is_empty() {
+      "-"
+    } else {
+      beneath.map(each => "G{each}").join(", ")
+    }
+
+    expect row[..3] == ["G{level}", lies_above, score_text(@lowest_percent(level, level))]
+  }
+}
+
+fn Reading.pair_text(self, pair: Pair) -> Text {
+  "{@survey.beds[pair.a].label()} = {@survey.beds[pair.b].label()}"
+}
+
+// Expects a sentence such as "X is below Y = Z" to lead from one of the pair to the other. Only
+// beds with the same label may be called equal.
+fn Reading.expect_climb(self, sentence: Str, pair: Pair, labels: [Int]) {
+  words = sentence
+    .replace(", which is below ", " < ")
+    .replace(" is below ", " < ")
+    .words()
+    .map(word => "{word}")
+  expect words.has("<") and words.size % 2 == 1
+
+  beds = List.filled_by(words.size / 2 + 1, at => bed_labeled(@survey, words[2 * at]))
+  expect [beds[0], beds[beds.size - 1]].sorted() == [pair.a, pair.b].sorted()
+  for at in 1..beds.size {
+    (one, next) = (beds[at - 1], beds[at])
+    if words[2 * at - 1] == "<" {
+      expect @survey.beds[one].is_below(@survey.beds[next])
+    } else {
+      expect words[2 * at - 1] == "=" and one != next and labels[one] == labels[next]
+    }
+  }
+}
+
+// A conflict has to follow from the pins that were kept before it, and not from chemistry.
+fn Reading.expect_pins(self, lines: [Text]) {
+  var pinned = List.filled_by(@level_of.size, bed => Int(bed)), kept = 0, conflicting = 0
+  for pin in @survey.pins {
+    if @level_of[pin.a] == @level_of[pin.b] {
+      pinned = pinned.map(label => if label == pinned[pin.a] { pinned[pin.b] } else { label })
+      kept += 1
+    } else {
+      conflicting += 1
+      expect lines[2 * conflicting - 1] == @pair_text(pin)
+      sentence =
+        lines[2 * conflicting].strip_prefix("conflicts because ") else panic("there's no reason")
+      @expect_climb(sentence, pin, pinned)
+    }
+  }
+
+  if @survey.pins.is_empty() {
+    expect lines.is_empty()
+  } else {
+    expect lines[0] == "Pins: {kept} kept, {conflicting} conflicting"
+    expect lines.size == 1 + 2 * conflicting
+  }
+}
+
+fn Reading.expect_links(self, lines: [Text]) {
+  broken = @survey.links.filter(link => @level_of[link.a] != @level_of[link.b])
+  kept = @survey.links.count(link => @level_of[link.a] == @level_of[link.b])
+  expect lines[0] == "Old links: {kept} kept, {broken.size} rejected"
+  expect lines.size == 1 + 2 * broken.size
+
+  for link in broken {
+    heading = "{@pair_text(link)} (score {score_text(@survey.percents[link])})"
+    at = lines.find(heading) else panic("a broken link isn't listed")
+    reason = lines[at + 1].strip_prefix("rejected because ") else panic("there's no reason")
+    if reason.strip_prefix("it implies ") is some(implied) {
+      @expect_unlike(implied, link)
+    } else {
+      @expect_climb(reason, link, @level_of)
+    }
+  }
+}
+
+// Expects "X = Y, which scores only S" to name the least alike pair that the link would match.
+fn Reading.expect_unlike(self, sentence: Str, link: Pair) {
+  words = sentence.replace(",", "").words().map(word => "{word}")
+  implied = Pair { a: bed_labeled(@survey, words[0]), b: bed_labeled(@survey, words[2]) }
+  percent = @survey.percents[implied]
+  expect sentence == "{@pair_text(implied)}, which scores only {score_text(percent)}"
+  expect @level_of[implied.a] == @level_of[link.a] and @level_of[implied.b] == @level_of[link.b]
+  expect percent < threshold_percent
+    and percent == @lowest_percent(@level_of[link.a], @level_of[link.b])
+}
+
+fn Reading.bed_text(self, found: Size?) -> Text {
+  bed = found else return "-"
+  "{@survey.beds[bed].label()} (G{@level_of[bed]})"
+}
+
+fn Reading.expect_fossils(self, lines: [Text]) {
+  expect lines.size == if @survey.fossils.is_empty() { 0 } else { 2 + @survey.fossils.size }
+  for at, fossil in @survey.fossils {
+    var row: List<Text> = [
+      fossil.name,
+      fossil.gully,
+      "{fossil.metres()} m",
+      @bed_text(@bed_below(fossil)),
+      @bed_text(@bed_above(fossil)),
+    ]
+    within =
+      @survey.beds.find_where(bed => bed.gully == fossil.gully and bed.height == fossil.height)
+    if within is not none { row.push("within {@bed_text(within)}") }
+    if @survey.beds.all(bed => bed.gully != fossil.gully) {
+      row.push("no beds are logged in this gully")
+    }
+
+    expect cells(lines[2 + at]) == row
+  }
+}

@@ -1,0 +1,108 @@
+// Made-up surveys, as the sheets and the old module would give them. This uses none of the
+// program's own types, so that a test can judge a printed report by the survey alone.
+import random { Rng }
+import ./old_module { Comparison, OldModule }
+import ./site { Analysis }
+
+// A bed or a fossil. Heights are in half metres.
+pub data Find { gully: Text, name: Text, height: Int }
+
+pub fn Find.label(self) -> Text { "{@gully}/{@name}" }
+pub fn Find.metres(self) -> Text { "{F64(@height) / 2.0}" }
+pub fn Find.is_below(self, other: Find) -> Bool { @gully == other.gully and @height < other.height }
+
+// Two positions in `Survey.beds`.
+pub data Pair { a: Size, b: Size }
+
+pub data Survey {
+  beds: List<Find>,
+  fossils: List<Find>,
+  pins: List<Pair>,
+  percents: Map<Pair, Int> = Map(),  // each score, both ways round
+  links: List<Pair> = [],            // the old module's, from the earlier gully to the later
+}
+
+pub const threshold_percent = 92
+
+// Up to 40 beds in no order, whose names don't follow their heights, and repeat between gullies.
+pub fn Survey.drawn(edit rng: Rng) -> Survey {
+  gully_count = 1 + rng.below(8)
+  var beds = List<Find>()
+  for _ in 0..=rng.below(40) {
+    bed = Find {
+      gully: "g{rng.below(gully_count)}",
+      name: "b{rng.below(30)}",
+      height: rng.below(20) - 5,
+    }
+
+    is_taken = beds.any(
+      other => other.gully == bed.gully and (other.name == bed.name or other.height == bed.height)
+    )
+    if not is_taken { beds.push(bed) }
+  }
+
+  // One more gully has fossils and no beds.
+  fossils = List.filled_by(rng.below(8), at => {
+    Find { gully: "g{rng.below(gully_count + 1)}", name: "f{at}", height: rng.below(22) - 6 }
+  })
+
+  pins =
+    List.filled_by(rng.below(10), _ => Pair { a: rng.below(beds.size), b: rng.below(beds.size) })
+  var survey = Survey { beds, fossils, pins }
+  survey.add_scores(edit rng)
+  survey
+}
+
+// The camp's module may not link as the stand-in does, so any pair that has a score may be linked.
+fn Survey.add_scores(edit self, edit rng: Rng) {
+  (spread, missing_tenths) = (rng.below(9), rng.below(10))
+  for a in 0..@beds.size {
+    for b in 0..@beds.size {
+      if @beds[a].gully >= @beds[b].gully or rng.below(10) < missing_tenths { continue }
+      percent = threshold_percent - spread + rng.below(2 * spread + 1)
+      @percents[Pair { a, b }] = percent
+      @percents[Pair { a: b, b: a }] = percent
+      if rng.chance(if percent >= threshold_percent { 0.5 } else { 0.05 }) {
+        @links.push(Pair { a, b })
+      }
+    }
+  }
+}
+
+// Each bed's only oxide is its position, by which the old module knows it.
+pub fn Survey.beds_sheet(self) -> Text {
+  var sheet = "gully,bed,height,position\n"
+  for at, bed in @beds { sheet += "{bed.gully},{bed.name},{bed.metres()},{at}\n" }
+  sheet
+}
+
+pub fn Survey.pins_sheet(self) -> Text {
+  var sheet = "gully_a,bed_a,gully_b,bed_b\n"
+  for pin in @pins {
+    (a, b) = (@beds[pin.a], @beds[pin.b])
+    sheet += "{a.gully},{a.name},{b.gully},{b.name}\n"
+  }
+
+  sheet
+}
+
+pub fn Survey.fossils_sheet(self) -> Text {
+  "fossil,gully,height\n"
+    + @fossils.map(each => "{each.name},{each.gully},{each.metres()}\n").join("")
+}
+
+pub Survey is OldModule {
+  fn compare(self, first: [Analysis], second: [Analysis], _threshold: F64) -> Comparison {
+    (rows, columns) = (first.map(position_of), second.map(position_of))
+    Comparison {
+      scores: rows.map(
+        a => columns.map(b => @percents.get(Pair { a, b }).map(percent => F64(percent) / 100.0))
+      ),
+      links: @links.filter_map(link => (try rows.find(link.a), try columns.find(link.b))),
+    }
+  }
+}
+
+fn position_of(analysis: Analysis) -> Size {
+  Size(analysis["position"].to_int() else panic("a position is a whole number"))
+}
