@@ -32,6 +32,9 @@ spec fn comes_before(a: Bed, b: Bed) -> Bool {
 pub type Ambiguity = same_name(Bed) | same_height(Bed, Bed)
 
 pub fn Site.of(logged: [Bed]) -> Site {
+  // No bed is lost, repeated or changed.
+  claim if succeeds { is_permutation(result.beds, logged) }
+
   var names = Set<(Text, Text)>()
   for bed in logged {
     if not names.add((bed.gully, bed.name)) { fail Ambiguity.same_name(bed) }
@@ -47,9 +50,23 @@ pub fn Site.of(logged: [Bed]) -> Site {
   Site { beds }
 }
 
+// The same beds make the same site, whatever order they were logged in.
+pub proof fn order_is_ignored(one: Site, other: Site) {
+  require is_permutation(one.beds, other.beds)
+  claim identical(one, other)
+
+  permutation_sorted(one.beds, other.beds, (a, b) => comes_before(a, b))
+}
+
 pub fn Bed.label(self) -> Text { "{@gully}/{@name}" }
 
 pub fn Site.find(self, gully: Str, name: Str) -> BedId? {
+  claim if result is some(found) {
+    @beds[found].gully == gully and @beds[found].name == name
+  } else {
+    every bed in @beds { bed.gully != gully or bed.name != name }
+  }
+
   @beds.find_where(bed => bed.gully == gully and bed.name == name)
 }
 
