@@ -61,7 +61,30 @@ def old_links(gullies):
             yield list(one)[row], list(other)[column], f"{table[row][column]:.3f}"
 
 
-def check_rules(report, gullies, pins, links):
+def check_climb(sentence, ends, level):
+    """Checks a sentence such as "X is below Y = Z, which is below W"."""
+    runs = [run.split(" = ") for run in re.split(r"(?:, which)? is below ", sentence)]
+    assert len(runs) > 1 and {runs[0][0], runs[-1][-1]} == ends
+    assert all(level[run[0]] == level[bed] for run in runs for bed in run)
+    for before, after in itertools.pairwise(runs):
+        (gully, lower), (other_gully, upper) = before[-1].split("/"), after[0].split("/")
+        assert gully == other_gully and int(lower) < int(upper)
+
+
+def check_reasons(report, analyses, level):
+    reasons = re.findall(r"^  (\S+) = (\S+).*\n    \w+ because (.*)", report, re.M)
+    assert len(reasons) == report.count(" because ") > 0
+    for a, b, reason in reasons:
+        if unlike := re.fullmatch(r"it implies (\S+) = (\S+), which scores only (\S+)", reason):
+            one, other, printed = unlike.groups()
+            score = ashmatch.similarity(analyses[one], analyses[other])
+            assert (level[one], level[other]) == (level[a], level[b])
+            assert score < THRESHOLD and printed == f"{score:.3f}"
+        else:
+            check_climb(reason, {a, b}, level)
+
+
+def check_rules(report, gullies, analyses, pins, links):
     groups = groups_from_bottom(report)
     assert sorted(itertools.chain(*groups)) == sorted(itertools.chain(*gullies))
     level = {bed: at for at, group in enumerate(groups) for bed in group}
@@ -72,6 +95,13 @@ def check_rules(report, gullies, pins, links):
     assert conflicts == [(a, b) for a, b in pins if level[a] != level[b]]
     rejected = re.findall(r"^  (\S+) = (\S+) \(score (\S+)\)", report, re.M)
     assert rejected == [(a, b, score) for a, b, score in links if level[a] != level[b]]
+
+    if pins:
+        kept = sum(level[a] == level[b] for a, b in pins)
+        assert f"\nPins: {kept} kept, {len(conflicts)} conflicting\n" in report
+    kept = sum(level[a] == level[b] for a, b, _ in links)
+    assert f"\nOld links: {kept} kept, {len(rejected)} rejected\n" in report
+    check_reasons(report, analyses, level)
 
 
 def check_against_truth(report, analyses):
@@ -92,12 +122,12 @@ def main():
     links = list(old_links(gullies))
 
     report = run(analyses, [])
-    check_rules(report, gullies, [], links)
+    check_rules(report, gullies, analyses, [], links)
     check_against_truth(report, analyses)
 
     # Random pins fight the chemistry, and each other.
     pins = [tuple(rng.sample(list(analyses), 2)) for _ in range(200)]
-    check_rules(run(analyses, pins), gullies, pins, links)
+    check_rules(run(analyses, pins), gullies, analyses, pins, links)
 
 
 main()
