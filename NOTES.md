@@ -12,7 +12,8 @@
 1. A matched group holds at most one bed from each gully.
 2. The shared order never contradicts a gully's order from bottom to top, so no bed lies above
    itself.
-3. Every link that I pin is kept, or else reported as conflicting. Chemistry never overrules a pin.
+3. Every link that I pin is kept, or else reported as conflicting with a reason that's true, and never
+   both. Chemistry never overrules a pin.
 4. The scores are the old module's own.
 5. Every old link is either kept or listed as rejected, with a reason that's true.
 6. A fossil is bracketed by the nearest beds below and above it in its own gully.
@@ -31,6 +32,7 @@
 - Two beds with no oxide to compare count neither for nor against a group, so only a pin can match a
   bed that has no analysis.
 - A group may hold a pair that scores below the threshold, if its other pairs outweigh that.
+- Scores are printed rounded to three decimals, so one just below the threshold can look equal to it.
 - A fossil at a bed's own height is reported as within it, and bracketed by the beds on either side.
 - A fossil in a gully with no logged beds is listed with a remark, and isn't an error.
 - Ties are broken by gully name and height, so renaming a gully can change a close result.

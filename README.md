@@ -69,28 +69,47 @@ The result is always consistent, but may not be the best possible. Neighbouring 
 the same chemistry can be mixed up, so pin those where you know better.
 
 400 beds in 20 gullies take 0.2 s, 2,000 in 50 take 3 s, and 5,000 in 100 take 20 s and 200 MB. If
-every bed looks like every other, 2,000 can take a minute.
+every bed looks like every other, 2,000 can take a minute, and so can 5,000 with patchy analyses.
 
 ## What's proved
 
-Whatever scores Python returns:
+These hold whatever scores Python returns. They start from the beds, pins and fossils as they were
+read, and stop at the values that are handed on to be printed.
 
-- Every bed is in exactly one group, a group holds at most one bed from each gully, and a bed that's
-  lower in a gully is lower in the shared order. The order is checked each time an alignment is made,
-  and the proof shows that the check is enough and can't be skipped. That the search always passes
-  it is only tested.
-- Every pin is kept in the final alignment, or listed as conflicting. That a listed pin really does
-  conflict is only tested.
-- The rejected links are exactly the old links whose beds end up in different groups.
-- The beds named below and above a fossil are the nearest in its gully, and one is named whenever
-  there is one.
+- **The order.** Every logged bed is in exactly one group, a group holds at most one bed from each
+  gully, and a bed that's lower in a gully is lower in the shared order. The same beds make the same
+  site to search, in whatever order they were logged.
+- **The search never proposes a loop,** when it keeps a pin, merges two groups or refits a gully, even
+  if a refit reaches its limit of 64 partial fits. That the graph library then agrees that there's no
+  loop is only tested. If it didn't, the program would stop without a report.
+- **Pins.** The pins listed as conflicting are exactly those that the final alignment doesn't keep,
+  so the two counts are right. A pin is listed only if no alignment at all could keep it together with
+  the pins kept before it.
+- **Old links.** The rejected links are exactly the old links whose beds end up in different groups,
+  so those two counts are right too.
+- **Reasons.** A chain such as "X is below Y = Z" leads from one end of its pin or link to the other.
+  Each "is below" is true within one gully, and each "=" is true of the final alignment. A link is
+  rejected for a low score only if the gullies don't order its two groups. The pair that's named then
+  has a bed from each, and its score is below the threshold.
+- **Alike groups.** If two groups have a score between them, and none below the threshold, they're
+  left apart only where the gullies show that one is older.
+- **Columns.** "Lies above" has exactly the groups of the next bed down in each of a group's gullies.
+  The function behind "Lowest score" finds the lowest score among the beds that it's given.
+- **Fossils.** The beds named below and above a fossil are the nearest in its gully, and one is named
+  whenever there is one. A fossil is within a bed exactly when that bed is at its height, in its gully.
 
 ## What's only tested
 
-- Conflicts, reasons for rejection and refits are compared with slow models on small sites.
+- Reading the sheets, passing each score and link from Python to the right pair of beds, and wording
+  the report. Generated surveys of up to 40 beds, with missing and tied scores, go through the whole
+  command, and a separate reader checks the groups, columns, counts, reasons and fossils that it
+  prints. The groups, counts and reasons are also checked on a site of 2,000 beds.
+- That the "=" in a pin's conflict comes from earlier pins, and not from chemistry.
+- That the order of the beds' rows doesn't change the printed report.
+- That the search ends, and that nothing else crashes, such as an index that's out of range.
+- A refit is compared with every placement on small sites. At its limit it can miss the best fit, and
+  a test shows that the search then keeps the better one that it had.
 - The search's quality is compared with trying every alignment on small sites, and with the known
   truth on made-up sites of up to 2,000 beds. It hasn't been tried on real field data.
-- Reading the sheets, the scores, noticing that a fossil is within a bed, printing the report, and
-  that the order of the beds' rows doesn't matter.
 
-The shape and range of Python's answers are checked at run time.
+The shape and range of Python's answers are checked at run time, as is that each old link has a score.
