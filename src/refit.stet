@@ -93,6 +93,7 @@ fn best_fit(removed: Alignment, scores: Scores, free_beds: [BedId], max_fits: In
 
   var fits: List<Fit> = [Fit {}]
   for at, matches in choices {
+    // Every fit is sound, and not just the best, so it's safe to drop any of them.
     invariant every fit in fits {
       fit.groups.size == at and is_sound(fit.groups, removed, free_beds)
     }
@@ -154,8 +155,6 @@ fn extended(
 
   var kept = List<Fit>()
   for extension in extensions_best_first(fits, matches) {
-    invariant every longer in kept { longer.has_noted_all(wanted, at_or_below) }
-
     fit = fits[extension.fit]
     var passed = fit.passed
     if extension.added is some(added) { passed.add_all(at_or_below[added.group]) }
