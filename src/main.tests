@@ -35,6 +35,26 @@ test "a pin holds below the threshold" {
   expect main() == 0 and Stdout.out.contains("0.950         A/x = B/y\n")
 }
 
+test "true pins don't merge two eruptions that are told apart without them" {
+  Fs.files["beds"] = copy """
+    gully,bed,height,Fe2O3,CaO,K2O,Na2O,MgO
+    A,late,3,3.37,2.78,2.76,4.76,1.61
+    B,middle,2,3.30,2.39,2.55,4.65,1.37
+    B,late,3,3.38,2.74,2.60,5.00,1.68
+    C,early,1,3.59,2.82,2.39,5.01,1.59
+    C,late,3,3.24,2.81,2.73,4.86,1.58
+    D,early,1,3.77,2.74,2.42,4.97,1.57
+    D,middle,2,3.34,2.44,2.47,4.79,1.36
+    """.bytes
+  Fs.files["pins"] = copy "gully_a,bed_a,gully_b,bed_b\nA,late,B,late\nC,early,D,early\n".bytes
+  Env.arguments = ["beds"]
+  if each(false, true) { Env.arguments.extend(["--pins", "pins"]) }
+  expect main() == 0
+  for group in ["A/late = B/late = C/late", "B/middle = D/middle", "C/early = D/early"] {
+    expect Stdout.out.contains("  {group}\n")
+  }
+}
+
 test "a sheet may have no beds" {
   Env.arguments = ["no-beds"]
   expect main() == 0 and Stdout.out.starts_with("0 beds in 0 gullies")

@@ -24,6 +24,21 @@ test "two pinned pairs that are alike become one group" {
   expect aligned([1, 1, 1, 1], [("A1=C1 A1=D1 B1=C1 B1=D1", 95)], "A1=B1 C1=D1") == "A1=B1=C1=D1"
 }
 
+test "a pinned pair leaves its first match for a better one" {
+  listed = [
+    ("A1=C1 B1=C1", 96),
+    ("D1=E1 D1=F1 E1=F1", 99),
+    ("A1=D1 A1=E1 A1=F1 B1=D1 B1=E1 B1=F1", 94),
+  ]
+  expect aligned([1; 6], listed, "A1=B1").words().has("A1=B1=D1=E1=F1")
+}
+
+test "pinning two matches that the search finds by itself doesn't make them one ash" {
+  listed = [("A1=B1 C1=D1", 99), ("A1=E1 B1=E1 C1=F1 D1=F1", 93), ("A1=C1 A1=D1 B1=C1 B1=D1", 92)]
+  groups = aligned([1; 6], listed, each("", "A1=B1 C1=D1"))
+  expect groups.words().list().sorted() == ["A1=B1=E1", "C1=D1=F1"]
+}
+
 test "beds with nothing to compare aren't matched" {
   scores = Scores { rows: [[], [none]], threshold: 0.0 }
   expect align(Alignment.unmatched(site_with([1, 1])), scores).groups.size == 2
