@@ -1,5 +1,7 @@
 import random
-import ./fixtures { SmallLink, has_contradiction, links_in, scores_by, scores_for, site_with }
+import ./fixtures {
+  SmallLink, has_contradiction, links_in, random_links, scores_by, scores_for, site_with,
+}
 import ./pins
 import ./site { Site }
 
@@ -68,6 +70,23 @@ test "the search stops only when no refit and no join would gain" (
   }
 }
 
+test "the search stops only when no bed would gain by moving, with those pinned to it" (seed: u32) {
+  var rng = random.new(seed)
+  site = site_with(List.filled_by(8, _ => 1 + rng.below(2)))
+  scores = scores_by(site, _ => 82 + rng.below(19))
+  pinned = pins.settle(site, random_links(site, 6, edit rng)).alignment
+  found = align(pinned, scores)
+  gain = fixtures.gain_of_labels(scores, found.group_of)
+  for beds in pinned.groups {
+    // The last label puts them on their own.
+    for label in 0..=found.groups.size {
+      var moved = copy found.group_of
+      for bed in beds { moved[bed] = label }
+      expect fixtures.gain_of_labels(scores, moved) <= gain or has_contradiction(site, moved)
+    }
+  }
+}
+
 // Tries every way of grouping the beds from `bed` on.
 fn best_gain(site: Site, scores: Scores, take labels: List<Size>, bed: Size) -> Int {
   if bed == labels.size { return fixtures.gain_of_labels(scores, labels) }
@@ -116,6 +135,9 @@ test "where eruptions look alike and half the beds are missing, it gains as much
     if volcano_of[one] == volcano_of[other] { 90 + rng.below(8) } else { 70 }
   })
 
-  found = align(Alignment.unmatched(site), scores)
+  // Pins that are true shouldn't lead it astray.
+  true_pins = random_links(site, each(0, 1000), edit rng)
+    .filter(pin => eruption_of[pin.a] == eruption_of[pin.b])
+  found = align(pins.settle(site, true_pins).alignment, scores)
   expect scores.total_gain(found.groups) >= fixtures.gain_of_labels(scores, eruption_of)
 }
