@@ -63,7 +63,8 @@ for a wrong option or an unreadable file, 3 if output was lost, and 4 if the old
 
 Each two beds in a group gain their score less the threshold, so an unlike pair counts against it.
 The search settles the pins, and joins the most alike beds that contradict nothing. Then it removes
-and refits each gully in turn, and merges alike groups, until the total gain stops rising.
+and refits each gully in turn, and merges alike groups, until the total gain stops rising. Beds that
+are pinned together move as one.
 
 The result is always consistent, but may not be the best possible. Neighbouring eruptions with nearly
 the same chemistry can be mixed up, so pin those where you know better.

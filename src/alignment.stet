@@ -254,6 +254,24 @@ pub spec fn Alignment.can_join(self, link: Link) -> Bool {
     and (@matches(link.a, link.b) or @are_unordered(@group_of[link.a], @group_of[link.b]))
 }
 
+// Splits groups, so that only the beds with the same label stay together.
+pub fn Alignment.divided(self, labels: [Size]) -> Alignment {
+  proved require @is_divided_by(labels)
+
+  // Each bed can stay on the level of the group that it was in.
+  prove are_levels_of(Levels { of_bed: @group_of.map(group => (0, Int(group))) }, @site, labels)
+  Alignment.of_consistent(@site, labels)
+}
+
+// Beds of different groups have different labels.
+pub spec fn Alignment.is_divided_by(self, labels: [Size]) -> Bool {
+  labels.size == @group_of.size and every a in 0..labels.size {
+    every b in 0..labels.size {
+      if labels[a] == labels[b] { @matches(a, b) }
+    }
+  }
+}
+
 pub data Merge { from: GroupId, into: GroupId }
 
 // No merge joins two groups that the gullies order, or lies at or below an earlier merge.

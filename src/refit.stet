@@ -4,7 +4,7 @@
 // sequence would let its arbitrary choices forbid good matches. This climbs the gully instead, and
 // keeps track of the groups that each way of matching the beds so far has really passed.
 import bitset { BitSet }
-import ./alignment { Alignment, GroupId, Levels, Merge, are_levels_of, is_consistent }
+import ./alignment { Alignment, GroupId, Merge, is_consistent }
 import ./scores { Scores }
 import ./site { BedId, Gully, Site }
 
@@ -23,56 +23,59 @@ data Fit {
   passed: BitSet = BitSet.new(),  // the groups that a higher bed can no longer join
 }
 
+// Each of the gully's beds takes along the beds that it's pinned to.
 pub fn refit(
   current: Alignment,
   scores: Scores,
   gully: Gully,
-  is_pinned: [Bool],
+  pinned: Alignment,
   max_fits: Int = default_max_fits,
 ) -> Alignment {
-  require is_pinned.size == current.site.beds.size
-  proved require current.site.has_gully(gully)
-  claim identical(result.site, current.site)
+  proved require current.site.has_gully(gully), current.keeps_all(pinned)
+  claim result.keeps_all(pinned)
 
-  // Pinned beds stay together.
-  claim every a in 0..is_pinned.size {
-    every b in 0..is_pinned.size {
-      if is_pinned[a] and is_pinned[b] and current.group_of[a] == current.group_of[b] {
-        result.group_of[a] == result.group_of[b]
-      }
-    }
-  }
+  beds = gully.beds()
+  prove are_rising(beds, current.site)
+  removed = taken_out(current, beds, pinned)
 
-  free_beds = gully.beds().filter(bed => not is_pinned[bed])
-  prove are_rising(free_beds, current.site)
-  new_groups = List.filled_by(free_beds.size, at => some(GroupId(current.groups.size + at)))
-  split = moved(current, free_beds, new_groups)
-  proof split_is_consistent(current, free_beds, new_groups, split)
-  removed = Alignment.of_consistent(current.site, split)
-
-  fit = best_fit(removed, scores, free_beds, max_fits)
-  fitted = moved(removed, free_beds, fit.groups)
-  proof fit_is_consistent(removed, free_beds, fit.groups, fitted)
+  fit = best_fit(removed, scores, beds, max_fits)
+  fitted = moved(removed, beds, fit.groups)
+  proof fit_is_consistent(removed, beds, fit.groups, fitted)
   Alignment.of_consistent(current.site, fitted)
 }
 
-// Labels each bed with its group, or with its destination if it's one of `beds` and has one.
+// Puts each of the beds in a new group, with just the beds that it's pinned to.
+fn taken_out(current: Alignment, beds: [BedId], pinned: Alignment) -> Alignment {
+  proved require current.keeps_all(pinned)
+  claim result.keeps_all(pinned)
+
+  leaving = BitSet.of(beds.map(bed => pinned.group_of[bed]))
+  labels = List.filled_by(current.group_of.size, bed => {
+    set = pinned.group_of[bed]
+    if leaving.has(set) { Size(current.groups.size + set) } else { current.group_of[bed] }
+  })
+
+  current.divided(labels)
+}
+
+// Labels each bed with its group, or with the destination of the one of `beds` that's in that
+// group.
 fn moved(from: Alignment, beds: [BedId], destinations: [GroupId?]) -> List<Size> {
   claim are_moved(result, from, beds, destinations)
 
-  var labels = copy from.group_of
+  var label_of = List.filled_by(from.groups.size, group => Size(group))
   for at, bed in beds {
-    if destinations[at] is some(group) { labels[bed] = group }
+    if destinations[at] is some(group) { label_of[from.group_of[bed]] = group }
   }
 
-  labels
+  from.group_of.map(group => label_of[group])
 }
 
-fn best_fit(removed: Alignment, scores: Scores, free_beds: [BedId], max_fits: Int) -> Fit {
-  claim result.groups.size == free_beds.size and is_sound(result.groups, removed, free_beds)
+fn best_fit(removed: Alignment, scores: Scores, beds: [BedId], max_fits: Int) -> Fit {
+  claim result.groups.size == beds.size and is_sound(result.groups, removed, beds)
 
   at_or_below = removed.at_or_below()
-  choices = free_beds.map(bed => possible_matches(removed, at_or_below, scores, bed))
+  choices = beds.map(bed => possible_matches(removed, at_or_below, scores, bed))
 
   // Fits are compared only on the groups that a higher bed could join, which leaves far fewer.
   var wanted_above = List.filled(choices.size, BitSet.new())
@@ -95,18 +98,18 @@ fn best_fit(removed: Alignment, scores: Scores, free_beds: [BedId], max_fits: In
   for at, matches in choices {
     // Every fit is sound, and not just the best, so it's safe to drop any of them.
     invariant every fit in fits {
-      fit.groups.size == at and is_sound(fit.groups, removed, free_beds)
+      fit.groups.size == at and is_sound(fit.groups, removed, beds)
     }
 
     spec before = fits
     fits = extended(fits, matches, at_or_below, wanted_above[at], max_fits)
-    proof stay_sound(before, fits, matches, at_or_below, removed, free_beds, at)
+    proof stay_sound(before, fits, matches, at_or_below, removed, beds, at)
   }
 
   fits[0]
 }
 
-// The groups that the bed gains by joining, and that are known to be neither above nor below it.
+// The groups that the bed's own gains by joining, and that aren't known to be above or below it.
 fn possible_matches(
   removed: Alignment,
   at_or_below: [BitSet],
@@ -120,7 +123,7 @@ fn possible_matches(
   var matches = List<Match>()
   for group, members in removed.groups {
     if at_or_below[own].has(group) or at_or_below[group].has(own) { continue }
-    gain = scores.gain_between([bed], members)
+    gain = scores.gain_between(removed.groups[own], members)
     if gain > 0 { matches.push(Match { group, gain }) }
   }
 

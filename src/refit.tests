@@ -8,96 +8,118 @@ import ./scores { Score }
 import ./search
 import ./site { Link, Site }
 
+fn refit_unmatched(
+  site: Frozen<Site>,
+  scores: Scores,
+  gully_index: Size,
+  max_fits: Int = default_max_fits,
+) -> Alignment {
+  unmatched = Alignment.unmatched(site)
+  refit(unmatched, scores, site.gullies()[gully_index], unmatched, max_fits)
+}
+
 test "a gully can match groups either way round, if nothing else orders them" {
   site = site_with([1, 1, 2])
   wanted = each("A1=C1 B1=C2", "A1=C2 B1=C1")
   scores = scores_for(site, [(wanted, 99)])
-  fitted = refit(Alignment.unmatched(site), scores, site.gullies()[2], [false; 4])
+  fitted = refit_unmatched(site, scores, 2)
   expect links_in(site, wanted).all(link => fitted.keeps(link))
 }
 
 test "two good matches beat a better one that crosses them" {
   site = site_with([3, 3])
   scores = scores_for(site, [("A3=B1", 99), ("A1=B2 A2=B3", 96)])
-  fitted = refit(Alignment.unmatched(site), scores, site.gullies()[1], [false; 6])
+  fitted = refit_unmatched(site, scores, 1)
   expect fixtures.outline(site, fitted.groups) == "B1 A1=B2 A2=B3 A3"
 }
 
-// Tries every label for each of the beds. Labels from 10 up leave a bed on its own.
-fn best_gain(site: Site, scores: Scores, take labels: List<Size>, beds: [BedId]) -> Int? {
-  bed = beds.first() else {
+// Tries every label for each of the sets of beds. Labels from 10 up leave a set on its own.
+fn best_gain(site: Site, scores: Scores, take labels: List<Size>, sets: [List<BedId>]) -> Int? {
+  beds = sets.first() else {
     if has_contradiction(site, labels) { return none }
     return fixtures.gain_of_labels(scores, labels)
   }
 
   var gains = List<Int>()
   for label in 0..=10 {
-    labels[bed] = if label == 10 { 10 + bed } else { label }
-    if best_gain(site, scores, labels, beds[1..]) is some(gain) { gains.push(gain) }
+    for bed in beds {
+      labels[bed] = if label == 10 { 10 + beds[0] } else { label }
+    }
+
+    if best_gain(site, scores, labels, sets[1..]) is some(gain) { gains.push(gain) }
   }
 
   gains.max()
 }
 
+// Each of the gully's beds, with those that are pinned to it.
+fn moving_sets(gully: Gully, pinned: Alignment) -> List<List<BedId>> {
+  pinned.groups.filter(beds => beds.any(bed => gully.first <= bed < gully.end))
+}
+
+fn expect_only_these_moved(sets: [List<BedId>], before: Alignment, after: Alignment) {
+  moving = sets.join([])
+  for bed in 0..before.site.beds.size {
+    if moving.has(bed) { continue }
+    expect after.matched_with(bed).filter(other => not moving.has(other))
+      == before.matched_with(bed).filter(other => not moving.has(other))
+  }
+
+  for beds in sets {
+    expect beds.all(bed => after.keeps(Link { a: beds[0], b: bed }))
+  }
+}
+
 type GullyIndex = Int where 0 <= it < 4
 
-test "a refit is as good as the best of all placements, and moves only free beds" (
-  drawn: List<SmallLink>,
-  is_pinned: [Bool; 10],
+test "a refit is as good as the best of all placements, and moves only the gully and its pins" (
+  drawn_pins: List<SmallLink>,
+  drawn_matches: List<SmallLink>,
   index: GullyIndex,
   seed: u32,
 ) {
   site = site_with([3, 3, 2, 2])
   var rng = random.new(seed)
   scores = scores_by(site, _ => 82 + rng.below(19))
-  current = pins.settle(site, drawn.map(each => each.link())).alignment
+  pinned = pins.settle(site, drawn_pins.map(each => each.link())).alignment
+  current = pins.settle(site, (drawn_pins + drawn_matches).map(each => each.link())).alignment
   gully = site.gullies()[index]
-  beds = List.filled_by(10, bed => BedId(bed))
-  free = beds[gully.first..gully.end].filter(bed => not is_pinned[bed])
+  sets = moving_sets(gully, pinned)
 
-  fitted = refit(current, scores, gully, is_pinned)
-  expect scores.total_gain(fitted.groups) == best_gain(site, scores, current.group_of, free)
-
-  others = beds.filter(bed => not free.has(bed))
-  for a in others {
-    for b in others {
-      expect fitted.keeps(Link { a, b }) == current.keeps(Link { a, b })
-    }
-  }
+  fitted = refit(current, scores, gully, pinned)
+  expect scores.total_gain(fitted.groups) == best_gain(site, scores, current.group_of, sets)
+  expect_only_these_moved(sets, current, fitted)
 }
 
 test "a refit that carries too few partial fits settles for less" {
   site = site_with([3, 3])
   scores = scores_for(site, [("A3=B1", 99), ("A1=B2 A2=B3", 96)])
   (max_fits, expected) = each((1, "A1 A2 A3=B1 B2 B3"), (2, "B1 A1=B2 A2=B3 A3"))
-  fitted = refit(Alignment.unmatched(site), scores, site.gullies()[1], [false; 6], max_fits)
+  fitted = refit_unmatched(site, scores, 1, max_fits)
   expect fixtures.outline(site, fitted.groups) == expected
 }
 
 type SmallLimit = Int where 1 <= it <= 3
 
-test "at its limit, a refit moves only free beds, and only to groups that gain" (
+test "at its limit, a refit moves only the gully and its pins, and only to groups that gain" (
   seed: u32,
   max_fits: SmallLimit,
 ) {
   var rng = random.new(seed)
   site = random_site(edit rng)
   scores = patchy_scores(site, edit rng)
-  current = pins.settle(site, random_links(site, 12, edit rng)).alignment
-  is_pinned = site.beds.map(_ => rng.chance(0.2))
+  links = random_links(site, 12, edit rng)
+  pinned = pins.settle(site, links[..rng.below(links.size + 1)]).alignment
+  current = pins.settle(site, links).alignment
   for gully in site.gullies() {
-    fitted = refit(current, scores, gully, is_pinned, max_fits)
+    fitted = refit(current, scores, gully, pinned, max_fits)
     expect not has_contradiction(site, fitted.group_of)
 
-    free = gully.beds().filter(bed => not is_pinned[bed])
-    for bed in 0..site.beds.size {
-      group = fitted.matched_with(bed)
-      if free.has(bed) {
-        expect group == [bed] or scores.gain_between([bed], group) > 0
-      } else {
-        expect group.filter(other => not free.has(other))
-          == current.matched_with(bed).filter(other => not free.has(other))
-      }
+    sets = moving_sets(gully, pinned)
+    expect_only_these_moved(sets, current, fitted)
+    for beds in sets {
+      joined = fitted.matched_with(beds[0]).filter(bed => not beds.has(bed))
+      expect joined.is_empty() or scores.gain_between(beds, joined) > 0
     }
   }
 }
@@ -119,7 +141,7 @@ test "a refit misses the best fit only past its limit, and the search doesn't lo
   found = search.align(unmatched, scores)
   expect found.keeps(best)
 
-  fitted = refit(found, scores, site.gullies()[1], site.beds.map(_ => false))
+  fitted = refit(found, scores, site.gullies()[1], unmatched)
   expect fitted.keeps(best) == (decoy_count == 63)
   expect not has_contradiction(site, fitted.group_of)
 }
@@ -130,7 +152,7 @@ test "the limit keeps a refit quick where the partial fits would grow exponentia
   site = site_with(List.filled(30, 1) + [30])
   var rng = random.new(1)
   scores = scores_by(site, link => if link.b < 30 { 0 } else { 90 + rng.below(11) })
-  fitted = refit(Alignment.unmatched(site), scores, site.gullies()[30], [false; 60])
+  fitted = refit_unmatched(site, scores, 30)
   expect fitted.groups.all(group => group.size == 2)
     and not has_contradiction(site, fitted.group_of)
 }

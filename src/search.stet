@@ -27,8 +27,6 @@ pub fn align(pinned: Alignment, scores: Scores) -> Alignment {
   claim result.keeps_all(pinned)
   claim is_finished(result, scores)
 
-  is_pinned = pinned.group_of.map(group => pinned.groups[group].size > 1)
-
   // Starting from the strongest matches keeps the first gullies' mistakes from getting locked in.
   var best = join_alike_groups(pinned, scores)
   loop {
@@ -36,7 +34,7 @@ pub fn align(pinned: Alignment, scores: Scores) -> Alignment {
 
     before = merit(best, scores)
     for gully in pinned.site.gullies() {
-      refitted = refit(best, scores, gully, is_pinned)
+      refitted = refit(best, scores, gully, pinned)
       if merit(refitted, scores) > merit(best, scores) { best = refitted }
     }
 
@@ -52,8 +50,8 @@ fn merit(alignment: Alignment, scores: Scores) -> (Int, Int) {
   (scores.total_gain(alignment.groups), alignment.groups.size)
 }
 
-// Merges whole groups. A refit can't, since it moves one bed of a group at a time, and no pinned
-// bed.
+// Merges whole groups. A refit can't, since it moves only one bed of a group, with those pinned to
+// it.
 fn join_alike_groups(start: Alignment, scores: Scores) -> Alignment {
   claim result.keeps_all(start)
   claim if result.group_of == start.group_of { is_finished(start, scores) }
@@ -76,7 +74,9 @@ fn join_alike_groups(start: Alignment, scores: Scores) -> Alignment {
   current
 }
 
-// Returns a link between each two groups that would gain from being one, best first.
+// Returns a link between each two groups that would gain from being one, the most alike first.
+// That goes by the mean gain of their pairs, since by the total, two large groups that are barely
+// alike would be joined ahead of two beds that are plainly the same.
 fn alike_groups(alignment: Alignment, scores: Scores) -> List<Link> {
   claim every link in result {
     link.a < alignment.group_of.size and link.b < alignment.group_of.size
@@ -102,7 +102,9 @@ fn alike_groups(alignment: Alignment, scores: Scores) -> List<Link> {
 
       if at_or_below[upper].has(lower) { continue }
       gain = scores.gain_between(one, other)
-      if gain > 0 { found.push((gain, Link { a: one[0], b: other[0] })) }
+      if gain > 0 {
+        found.push((gain / (one.size * other.size), Link { a: one[0], b: other[0] }))
+      }
     }
   }
 

@@ -57,9 +57,8 @@ test "the search stops only when no refit and no join would gain" (
   found = align(pinned, scores)
   gain = fixtures.gain_of_labels(scores, found.group_of)
 
-  is_pinned = List.filled_by(10, bed => pinned.matched_with(bed).size > 1)
   for gully in site.gullies() {
-    expect fixtures.gain_of_labels(scores, refit(found, scores, gully, is_pinned).group_of) <= gain
+    expect fixtures.gain_of_labels(scores, refit(found, scores, gully, pinned).group_of) <= gain
   }
 
   for b in 0..10 {

@@ -1,5 +1,4 @@
-// Shows that neither taking a gully out nor fitting it back in can make a loop, whichever fits are
-// dropped along the way.
+// Shows that fitting a gully back in can't make a loop, whichever fits are dropped along the way.
 part of refit
 
 spec fn are_rising(beds: [BedId], site: Site) -> Bool {
@@ -14,32 +13,17 @@ spec fn are_moved(
   beds: [BedId],
   destinations: [GroupId?],
 ) -> Bool {
-  labels.size == from.group_of.size and every bed, label in labels {
-    label == from.group_of[bed] or any at, destination in destinations {
-      at < beds.size and beds[at] == bed and destination == label
+  labels.size == from.group_of.size
+    and (every bed, label in labels {
+      label == from.group_of[bed] or any at, destination in destinations {
+        at < beds.size and from.matches(beds[at], bed) and destination == label
+      }
+    })
+    and every a in 0..labels.size {
+      every b in 0..labels.size {
+        if from.matches(a, b) { labels[a] == labels[b] }
+      }
     }
-  }
-}
-
-// Each bed stays on the level of the group that it left.
-proof fn split_is_consistent(
-  from: Alignment,
-  beds: [BedId],
-  new_groups: [GroupId?],
-  labels: [Size],
-) {
-  require are_moved(labels, from, beds, new_groups)
-  require every at, new_group in new_groups {
-    new_group is some(group) and group == from.groups.size + at
-  }
-
-  claim is_consistent(from.site, labels)
-
-  prove are_levels_of(
-    Levels { of_bed: from.group_of.map(group => (0, Int(group))) },
-    from.site,
-    labels,
-  )
 }
 
 spec fn is_open_to(group: GroupId, removed: Alignment, bed: BedId) -> Bool {
