@@ -59,6 +59,24 @@ test "a fossil in a gully with no ash is still listed" {
     .ends_with("jaw     Z      10 m    -          -          no beds are logged in this gully\n")
 }
 
+// E is all that relates A and B to C and D, and it ends up with the last three.
+test "beds with no oxide in common aren't left matched once the bed between them has moved" {
+  report = report_on_sheet("""
+    gully,bed,height,FeO,CaO,TiO2
+    A,x,1,10,,
+    B,x,1,10,,
+    C,x,1,,10,
+    D,x,1,,10,
+    E,x,1,9.4,9.21,1
+    F,x,1,8.5,8.35,1
+    G,x,1,8.5,8.35,1
+    H,x,1,8.5,8.35,1
+    """)
+  for group in ["A/x = B/x", "C/x = D/x", "E/x = F/x = G/x = H/x"] {
+    expect report.contains("  {group}\n")
+  }
+}
+
 test "a name can't put control characters in the report" {
   sheet = "gully,bed,height,\u{1b}Fe\n\u{1b}A,x,1,1\n\u{1b}A,y,2,2\nB,x,1,2\nB,y,2,1"
   report = report_on_sheet(sheet)

@@ -41,6 +41,18 @@ test "pinning two matches that the search finds by itself doesn't make them one 
   expect groups.words().list().sorted() == ["A1=B1=E1", "C1=D1=F1"]
 }
 
+test "two unlike pairs aren't left matched once the bed between them has moved" {
+  listed = [
+    ("A1=B1 C1=D1 F1=G1 F1=H1 F1=I1 G1=H1 G1=I1 H1=I1", 99),
+    ("A1=E1 B1=E1", 96),
+    ("E1=F1 E1=G1 E1=H1 E1=I1", 95),
+    ("C1=E1 D1=E1", 93),
+    ("A1=C1 A1=D1 B1=C1 B1=D1", 89),
+  ]
+  groups = aligned([1; 9], listed, each("", "A1=B1 C1=D1"))
+  expect groups.words().list().sorted() == ["A1=B1", "C1=D1", "E1=F1=G1=H1=I1"]
+}
+
 test "beds with nothing to compare aren't matched" {
   scores = Scores { rows: [[], [none]], threshold: 0.0 }
   expect align(Alignment.unmatched(site_with([1, 1])), scores).groups.size == 2
