@@ -1,9 +1,9 @@
 // Settles the pins, builds the alignment and judges the old links against it.
 import ./alignment { Alignment }
 import ./old_links { Rejection }
-import ./pins { Conflict, are_settled, settle, stay_settled }
+import ./pins { Conflict, are_settled, keeps_as_many, settle, stay_settled }
 import ./scores { OldResults }
-import ./search
+import ./search { keeps_alike_pairs }
 import ./site { Link, Site }
 
 pub data Correlation {
@@ -26,6 +26,14 @@ pub fn correlate(site: Frozen<Site>, pins: [Link], take old_results: OldResults)
 
   // None is both, and a pin is only reported if it really conflicts, with a reason that's true.
   claim are_settled(pins, result.alignment, result.conflicts)
+
+  // No group can be split without parting a kept pin, or two beds that score as alike.
+  claim every other: Alignment {
+    if keeps_as_many(other, result.alignment, pins, pins.size)
+        and keeps_alike_pairs(other, result.alignment, old old_results.scores) {
+      other.keeps_all(result.alignment)
+    }
+  }
 
   // The report counts the kept pins by subtracting.
   claim result.pins.size - result.conflicts.size

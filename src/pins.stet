@@ -35,11 +35,19 @@ pub spec fn keeps_as_many(
   }
 }
 
+// The alignment has no matches but those that follow from the pins that it keeps.
+pub spec fn matches_only(alignment: Alignment, pins: [Link]) -> Bool {
+  every other: Alignment {
+    if keeps_as_many(other, alignment, pins, pins.size) { other.keeps_all(alignment) }
+  }
+}
+
 // Keeps each pin that agrees with the ones kept before it.
 pub fn settle(site: Frozen<Site>, pins: [Link]) -> Pinned {
   require pins.all(pin => pin.a < site.beds.size and pin.b < site.beds.size)
   claim identical(result.alignment.site, site)
   claim are_settled(pins, result.alignment, result.conflicts)
+  claim matches_only(result.alignment, pins)
 
   var alignment = Alignment.unmatched(site), conflicts = List<Conflict>()
   for at, pin in pins {

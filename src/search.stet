@@ -21,11 +21,34 @@ pub spec fn should_join(alignment: Alignment, scores: Scores, one: Int, other: I
     and scores.are_all_alike(alignment.groups[one], alignment.groups[other])
 }
 
+// Every match rests on pins and alike beds: no group can be split without parting two of those.
+pub spec fn is_supported(alignment: Alignment, pinned: Alignment, scores: Scores) -> Bool {
+  every other: Alignment {
+    if other.keeps_all(pinned) and keeps_alike_pairs(other, alignment, scores) {
+      other.keeps_all(alignment)
+    }
+  }
+}
+
+// Of the pairs that `alignment` matches, `other` keeps all that score from the threshold up.
+pub spec fn keeps_alike_pairs(other: Alignment, alignment: Alignment, scores: Scores) -> Bool {
+  every a in 0..alignment.group_of.size {
+    every b in 0..alignment.group_of.size {
+      if alignment.matches(a, b)
+          and scores.score_of(a, b) is some(score)
+          and score >= scores.threshold {
+        other.matches(a, b)
+      }
+    }
+  }
+}
+
 // Adds chemical matches to the ones that the pins make.
 pub fn align(pinned: Alignment, scores: Scores) -> Alignment {
   // Chemistry never overrules a pin.
   claim result.keeps_all(pinned)
   claim is_finished(result, scores)
+  claim is_supported(result, pinned, scores)
 
   // Starting from the strongest matches keeps the first gullies' mistakes from getting locked in.
   var best = join_alike_groups(pinned, scores)

@@ -1,13 +1,6 @@
 // Shows that the pins stay settled as each is added.
 part of pins
 
-// The alignment has no matches but those that follow from the pins that it keeps.
-spec fn matches_only(alignment: Alignment, pins: [Link]) -> Bool {
-  every other: Alignment {
-    if keeps_as_many(other, alignment, pins, pins.size) { other.keeps_all(alignment) }
-  }
-}
-
 proof fn after_conflict(
   pins: [Link],
   alignment: Alignment,
