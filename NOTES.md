@@ -18,6 +18,7 @@
 5. Every old link is either kept or listed as rejected, with a reason that's true.
 6. A fossil is bracketed by the nearest beds below and above it in its own gully.
 7. The order of the rows in my sheet of beds doesn't change the answer.
+8. No beds are called the same ash unless pins or scores from the threshold up connect them.
 
 ## Other rules
 - A bed has one height and no thickness. Two beds of a gully can't share a height or a name.

@@ -63,8 +63,8 @@ for a wrong option or an unreadable file, 3 if output was lost, and 4 if the old
 
 Each two beds in a group gain their score less the threshold, so an unlike pair counts against it.
 The search settles the pins, and joins the most alike beds that contradict nothing. Then it removes
-and refits each gully in turn, and merges alike groups, until the total gain stops rising. Beds that
-are pinned together move as one.
+and refits each gully in turn, splits any group that nothing holds together, and merges alike groups,
+until the total gain stops rising. Beds that are pinned together move as one.
 
 The result is always consistent, but may not be the best possible. Neighbouring eruptions with nearly
 the same chemistry can be mixed up, so pin those where you know better.
@@ -80,9 +80,9 @@ read, and stop at the values that are handed on to be printed.
 - **The order.** Every logged bed is in exactly one group, a group holds at most one bed from each
   gully, and a bed that's lower in a gully is lower in the shared order. The same beds make the same
   site to search, in whatever order they were logged.
-- **The search never proposes a loop,** when it keeps a pin, merges two groups or refits a gully, even
-  if a refit reaches its limit of 64 partial fits. That the graph library then agrees that there's no
-  loop is only tested. If it didn't, the program would stop without a report.
+- **The search never proposes a loop,** when it keeps a pin, merges or splits groups or refits a gully,
+  even if a refit reaches its limit of 64 partial fits. That the graph library then agrees that there's
+  no loop is only tested. If it didn't, the program would stop without a report.
 - **Pins.** The pins listed as conflicting are exactly those that the final alignment doesn't keep,
   so the two counts are right. A pin is listed only if no alignment at all could keep it together with
   the pins kept before it.
@@ -92,6 +92,8 @@ read, and stop at the values that are handed on to be printed.
   Each "is below" is true within one gully, and each "=" is true of the final alignment. A link is
   rejected for a low score only if the gullies don't order its two groups. The pair that's named then
   has a bed from each, and its score is below the threshold.
+- **Matches.** Any two beds in a group are connected, within that group, by a chain of kept pins and
+  scores from the threshold up. Other pairs in the group may score lower, or have no score.
 - **Alike groups.** If two groups have a score between them, and none below the threshold, they're
   left apart only where the gullies show that one is older.
 - **Columns.** "Lies above" has exactly the groups of the next bed down in each of a group's gullies.

@@ -61,6 +61,11 @@ pub fn align(pinned: Alignment, scores: Scores) -> Alignment {
       if merit(refitted, scores) > merit(best, scores) { best = refitted }
     }
 
+    if split_loose_groups(best, pinned, scores) is some(split) {
+      best = split
+      continue
+    }
+
     joined = join_alike_groups(best, scores)
     if merit(best, scores) == before and joined.group_of == best.group_of { return best }
     best = joined
@@ -71,6 +76,33 @@ pub fn align(pinned: Alignment, scores: Scores) -> Alignment {
 // stays in a group without evidence. Every change raises the merit, so the search ends.
 fn merit(alignment: Alignment, scores: Scores) -> (Int, Int) {
   (scores.total_gain(alignment.groups), alignment.groups.size)
+}
+
+// A bed that moves may have been all that held its group together. Splits each group into the parts
+// that pins and alike pairs still connect, or returns none if every group is one such part.
+fn split_loose_groups(start: Alignment, pinned: Alignment, scores: Scores) -> Alignment? {
+  proved require start.keeps_all(pinned)
+  claim if result is some(split) {
+    split.keeps_all(pinned)
+  } else {
+    is_supported(start, pinned, scores)
+  }
+
+  var parts = copy pinned.group_of
+  for a in 0..parts.size {
+    invariant are_parts_of(parts, start, pinned, scores)
+
+    for b in start.matched_with(a) {
+      invariant are_parts_of(parts, start, pinned, scores)
+
+      (kept, merged) = (parts[a], parts[b])
+      if kept == merged or scores.gain(a, b) <= 0 { continue }
+      parts = parts.map(each => if each == merged { kept } else { each })
+    }
+  }
+
+  if start.groups.all(beds => beds.all(bed => parts[bed] == parts[beds[0]])) { return none }
+  start.divided(parts)
 }
 
 // Merges whole groups. A refit can't, since it moves only one bed of a group, with those pinned to

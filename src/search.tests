@@ -98,6 +98,35 @@ test "the search stops only when no bed would gain by moving, with those pinned 
   }
 }
 
+test "a group is split just where no pin or alike pair connects it" (seed: u32) {
+  var rng = random.new(seed)
+  site = fixtures.random_site(edit rng)
+  scores = fixtures.patchy_scores(site, edit rng)
+  links = random_links(site, 40, edit rng)
+  pinned = pins.settle(site, links[..links.size / 4]).alignment
+  start = pins.settle(site, links).alignment
+
+  var expected = copy pinned.group_of
+  for b in 0..site.beds.size {
+    for a in 0..b {
+      if start.keeps(Link { a, b }) and scores.between(a, b) is some(score) and score >= 0.9 {
+        expected = fixtures.with_link(expected, Link { a, b })
+      }
+    }
+  }
+
+  // The search ends only because a split raises the merit.
+  split = split_loose_groups(start, pinned, scores)
+  if split is some(better) { expect merit(better, scores) > merit(start, scores) }
+
+  found = split else start
+  for b in 0..site.beds.size {
+    for a in 0..b {
+      expect found.keeps(Link { a, b }) == (expected[a] == expected[b])
+    }
+  }
+}
+
 // Tries every way of grouping the beds from `bed` on.
 fn best_gain(site: Site, scores: Scores, take labels: List<Size>, bed: Size) -> Int {
   if bed == labels.size { return fixtures.gain_of_labels(scores, labels) }

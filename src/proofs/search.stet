@@ -1,5 +1,25 @@
-// Describes the links that `alike_groups` has found so far.
+// Describes what `split_loose_groups` and `alike_groups` have found so far.
 part of search
+
+// Each part lies within a group, parts no pinned beds, and is held together by pins and alike
+// pairs.
+spec fn are_parts_of(parts: [Size], start: Alignment, pinned: Alignment, scores: Scores) -> Bool {
+  start.is_divided_by(parts)
+    and (every a in 0..parts.size {
+      every b in 0..parts.size {
+        if pinned.matches(a, b) { parts[a] == parts[b] }
+      }
+    })
+    and every other: Alignment {
+      if other.keeps_all(pinned) and keeps_alike_pairs(other, start, scores) {
+        every a in 0..parts.size {
+          every b in 0..parts.size {
+            if parts[a] == parts[b] { other.matches(a, b) }
+          }
+        }
+      }
+    }
+}
 
 spec fn are_in_site(found: [(Int, Link)], alignment: Alignment) -> Bool {
   every each in found {
