@@ -23,6 +23,16 @@ test "mistakes in the beds are refused, and named" {
   expect mistake_in("{heading}A,x,1,2\na,y,2,2") == "line 3: the gully a is spelled A elsewhere"
 }
 
+test "a gully isn't taken for two because of a space or an unseen character" {
+  (typed, shown) = each(
+    ("Aloe  N", "Aloe  N"),
+    ("Aloe\u{a0}N", "Aloe<U+00A0>N"),
+    ("Aloe N\u{200e}", "Aloe N<U+200E>"),
+  )
+  expect mistake_in("{heading}Aloe N,x,1,2\n{typed},y,2,2")
+    == "line 3: the gully {shown} is spelled Aloe N elsewhere"
+}
+
 test "a height has to be exact" {
   cell = each("1m", "1.0001", "1e30")
   expect mistake_in("{heading}A,x,{cell},2")
