@@ -1,3 +1,5 @@
+import random { Rng }
+
 const heading = "gully,bed,height,FeO\n"
 
 fn mistake_in(text: Str) -> Text {
@@ -31,6 +33,42 @@ test "a gully isn't taken for two because of a space or an unseen character" {
   )
   expect mistake_in("{heading}Aloe N,x,1,2\n{typed},y,2,2")
     == "line 3: the gully {shown} is spelled Aloe N elsewhere"
+}
+
+// Spells "aloe north" in a way that a reader wouldn't take for another name.
+fn same_to_a_reader(edit rng: Rng) -> Text {
+  spaces = [" ", "  ", "\t", "\n", "\u{a0}", "\u{2009}", "\u{202f}", "\u{3000}"]
+  unseen = ["\u{ad}", "\u{200b}", "\u{200d}", "\u{200e}", "\u{2060}", "\u{feff}"]
+  var name = ""
+  for letter in " aloe north ".chars {
+    if rng.chance(0.1) { name += unseen[rng.below(unseen.size)] }
+    if letter == ' ' {
+      name += spaces[rng.below(spaces.size)]
+    } else {
+      name.push_char(if rng.chance(0.05) { unicode.upper_char(letter) } else { letter })
+    }
+  }
+
+  name
+}
+
+test "names that read alike are one gully, or else are refused" (seed: u32) {
+  var rng = random.new(seed)
+  (one, other) = (same_to_a_reader(edit rng), same_to_a_reader(edit rng))
+  first_row = "{heading}\"{one}\",x,1,2\n"
+  site = read_beds(first_row)
+  (beds, fossils) = ("{first_row}\"{other}\",y,2,2", "fossil,gully,height\njaw,\"{other}\",2")
+  if unicode.trim(one) == unicode.trim(other) {
+    expect read_beds(beds).gullies().size == 1
+    expect read_fossils(fossils, site)[0].gully == site.beds[0].gully
+  } else {
+    expect mistake_in(beds).contains(" is spelled ")
+    expect read_fossils(fossils, site) fails Mistake { .. }
+  }
+}
+
+test "names that read differently are different gullies" {
+  expect read_beds("{heading}1 11,x,1,2\n11 1,x,1,2\n111,x,1,2").gullies().size == 3
 }
 
 test "a height has to be exact" {
