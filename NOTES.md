@@ -24,8 +24,8 @@
 - A bed has one height and no thickness. Two beds of a gully can't share a height or a name.
 - A height has at most three decimals, and is refused rather than rounded.
 - An oxide's amount is blank or a number from 0 up, so "n.d." and "<0.01" are refused.
-- Names are matched exactly, apart from spaces at their ends. Gully names that differ only in case
-  are refused.
+- Names are matched exactly, apart from spaces at their ends. Gully names that differ only in case,
+  spacing or characters that don't show are refused.
 - The required headings may be in any case and order. Blank rows are skipped, and so are extra named
   columns in the sheets of pins and fossils.
 - A pin that names an unknown bed is a mistake in the sheet. A pin between two beds of one gully is a

@@ -49,17 +49,37 @@ pub fn read_fossils(text: Str, site: Site) -> List<Fossil> {
 type Spellings { by_key: Map<Text, Text> = Map() }
 
 fn Spellings.of(site: Site) -> Spellings {
-  Spellings { by_key: Map.of(site.beds, bed => (unicode.name_key(bed.gully), bed.gully)) }
+  Spellings { by_key: Map.of(site.beds, bed => (spelling_key(bed.gully), bed.gully)) }
 }
 
 fn Spellings.gully_in(edit self, row: Row) -> Text {
   gully = row.text("gully")
-  known = @by_key.get_or_insert(unicode.name_key(gully), gully)
+  known = @by_key.get_or_insert(spelling_key(gully), gully)
   if known != gully {
-    fail row.mistake("the gully {gully} is spelled {known} elsewhere")
+    fail row.mistake("the gully {spelled_out(gully)} is spelled {spelled_out(known)} elsewhere")
   }
 
   gully
+}
+
+// Names have the same key if they differ only in case, spacing or characters that don't show.
+fn spelling_key(name: Str) -> Text {
+  visible = unicode.split_where(name, unicode.is_default_ignorable).join("")
+  unicode.name_key(unicode.words(visible).join(" "))
+}
+
+// Shows the characters that a reader would miss, as in "Aloe<U+00A0>North".
+fn spelled_out(name: Str) -> Text {
+  var text = ""
+  for char in name.chars {
+    if unicode.is_default_ignorable(char) or (char.is_space() and char != ' ') {
+      text += "<U+{Int(char).hex(4).upper_ascii()}>"
+    } else {
+      text.push_char(char)
+    }
+  }
+
+  text
 }
 
 // `cells` has only those that aren't blank, by column.
