@@ -1,4 +1,5 @@
 import random
+import sim
 import system { FakeDisk, FakeEnv, FakeLog, FakeStdout }
 import ./old_module { Comparison, OldModule }
 import ./printed { expect_true_report }
@@ -93,6 +94,22 @@ BrokenModule is OldModule {
 test "an exception in the old module exits with 4" with OldModule = BrokenModule {} {
   Env.arguments = ["beds"]
   expect main() == 4 and Log.lines == ["ashlink: the old module failed: KeyError"]
+}
+
+// A call into Python panics if the module exits or is killed, or if its answer has the wrong type.
+type CrashingModule {}
+
+CrashingModule is OldModule {
+  fn compare(self, _first: [Analysis], _second: [Analysis], _threshold: F64) -> Comparison {
+    panic("the library's process ended")
+  }
+}
+
+test "a crash in the old module exits with 4" with OldModule = CrashingModule {} {
+  sim.allow_panics(1)
+  Env.arguments = ["beds"]
+  expect main() == 4 and Stdout.out.is_empty()
+  expect Log.lines == ["ashlink: the old module stopped, or gave the wrong kind of answer"]
 }
 
 fn report_on(survey: Survey) -> Text {
