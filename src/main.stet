@@ -5,6 +5,7 @@ import cli
 import glue
 import io
 import system
+import tasks
 import ./correlation { correlate }
 import ./fossils { Fossil }
 import ./report
@@ -52,6 +53,7 @@ fn run(options: Options) {
   old_results = ask_old_module(site, options.threshold) catch e {
     message: Text = match e {
       glue.LibraryError(raised) => "the old module failed: {raised.message}"
+      tasks.StopReport(_) => "the old module stopped, or gave the wrong kind of answer"
       WrongAnswer(_) => "the old module gave an impossible score or link"
     }
 

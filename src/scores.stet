@@ -1,4 +1,5 @@
 // What the old module says of a site, and what each match is worth to the new alignment.
+import tasks
 import ./old_module { Comparison, OldModule }
 import ./site { BedId, Link, Site }
 
@@ -24,7 +25,9 @@ pub fn ask_old_module(site: Site, threshold: Score) -> OldResults {
     for other in gullies[at + 1..] {
       first = analyses[one.first..one.end]
       second = analyses[other.first..other.end]
-      answer = OldModule.compare(first, second, threshold)
+
+      // The call panics if Python exits, or if its answer isn't a Comparison.
+      answer = tasks.isolated(() => OldModule.compare(first, second, threshold))
       if not has_shape(answer, first.size, second.size) { fail WrongAnswer {} }
 
       for row in answer.scores {
