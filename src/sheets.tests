@@ -14,6 +14,11 @@ test "a sheet is read as a spreadsheet saves it" {
   expect site.beds == [Bed { gully: "Aloe, N", name: "T1", height: -1.5, analysis }]
 }
 
+test "a blank row is skipped, even above the headings or with too few cells" {
+  sheet = each(",,,\n{heading}A,x,1,2", "{heading}A,x,1,2\n \n", "{heading},,\nA,x,1,2")
+  expect read_beds(sheet).beds.size == 1
+}
+
 test "mistakes in the beds are refused, and named" {
   expect mistake_in("") == "there's no column named gully"
   expect mistake_in("gully,bed,FeO\n") == "there's no column named height"
