@@ -19,6 +19,30 @@ test "a blank row is skipped, even above the headings or with too few cells" {
   expect read_beds(sheet).beds.size == 1
 }
 
+test "blank rows of any width, anywhere, change nothing but the line numbers" (seed: u32) {
+  var rng = random.new(seed), sheet = ""
+  lines = [heading, "A,x,1,2\n", "B,y,1,\n"]
+  for line in [lines[0], lines[1], lines[2], ""] {
+    for _ in 0..rng.below(3) {
+      cells = List.filled_by(rng.below(7), _ => ["", " ", "\t", `""`][rng.below(4)])
+      sheet += "{cells.join(",")}\n"
+    }
+
+    sheet += line
+  }
+
+  expect read_beds(sheet).beds == read_beds(lines.join("")).beds
+  expect mistake_in("{sheet}C,,1,2") == "line {sheet.count("\n") + 1}: bed is blank"
+}
+
+test "a row has to be as wide as the headings, and no heading may repeat" {
+  expect mistake_in(heading + each("A,x,1", "A,x,1,2,", "A,x,1,2,3"))
+    == "line 2: a row has a different number of cells than the header"
+  expect mistake_in("gully,bed,height,FeO,{each("FeO", " FeO ", "Height")}")
+    == "line 1: two columns have the same name"
+  expect mistake_in("gully,bed,height,,\nA,x,1,,") == "no mistake"
+}
+
 test "mistakes in the beds are refused, and named" {
   expect mistake_in("") == "there's no column named gully"
   expect mistake_in("gully,bed,FeO\n") == "there's no column named height"
