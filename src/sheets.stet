@@ -91,31 +91,50 @@ fn read_rows(text: Str, required: [Text]) -> List<Row> {
   }
 }
 
+// This finds the headings itself, since csv.named_reader wouldn't skip every blank row.
 fn parse_rows(text: Str, required: [Text]) -> List<Row> {
-  var reader = csv.named_reader(text, ',')
-  reader.rename_columns(heading => {
-    name = unicode.trim(heading)
-    if required.has(name.lower_ascii()) { name.lower_ascii() } else { name }
+  var reader = csv.reader(text, ',')
+  headings = next_cells(edit reader) else []
+  names: List<Text> = headings.map(heading => {
+    if required.has(heading.lower_ascii()) { heading.lower_ascii() } else { heading }
   })
 
+  named = names.filter(name => not name.is_empty())
+  if Set.of(named).size < named.size {
+    fail csv.ParseError { line: reader.line, kind: :duplicate_column }
+  }
+
   for name in required {
-    if not reader.names.has(name) { fail Mistake { message: "there's no column named {name}" } }
+    if not names.has(name) { fail Mistake { message: "there's no column named {name}" } }
   }
 
   var rows = List<Row>()
-  while reader.next() {
-    var row = Row { line: reader.line, cells: Map() }
-    for at, name in reader.names {
-      cell = unicode.trim(reader.row[at])
-      if cell.is_empty() { continue }
-      if name.is_empty() { fail row.mistake("\"{cell}\" is in a column with no name") }
-      row.cells[name] = cell
+  while next_cells(edit reader) is some(cells) {
+    if cells.size != names.size {
+      fail csv.ParseError { line: reader.line, kind: :wrong_cell_count }
     }
 
-    if not row.cells.is_empty() { rows.push(row) }
+    var row = Row { line: reader.line, cells: Map() }
+    for at, cell in cells {
+      if cell.is_empty() { continue }
+      if names[at].is_empty() { fail row.mistake("\"{cell}\" is in a column with no name") }
+      row.cells[names[at]] = cell
+    }
+
+    rows.push(row)
   }
 
   rows
+}
+
+// The trimmed cells of the next row that isn't blank.
+fn next_cells(edit reader: csv.Reader) -> List<Text>? {
+  while reader.next() {
+    cells = reader.row.map(cell => "{unicode.trim(cell)}")
+    if cells.any(cell => not cell.is_empty()) { return cells }
+  }
+
+  none
 }
 
 fn Row.mistake(self, problem: Str) -> Mistake { Mistake { message: "line {@line}: {problem}" } }
