@@ -97,8 +97,20 @@ pub spec fn Site.has_gully(self, gully: Gully) -> Bool {
 pub fn Site.gullies(self) -> List<Gully> {
   claim every gully in result { @has_gully(gully) }
 
+  // No bed is left out, and no gully is cut in two.
+  claim every bed in 0..@beds.size {
+    any gully in result { gully.first <= bed < gully.end }
+  }
+
+  claim every gully in result { @bed_below(gully.first) is none }
+
   var gullies = List<Gully>(), first = 0
   for bed in 0..@beds.size {
+    invariant first == bed or (bed < @beds.size and first < bed)
+    invariant every done in 0..first {
+      any gully in gullies { gully.first <= done < gully.end }
+    }
+
     if @bed_above(bed) is none {
       gullies.push(Gully { first, end: bed + 1 })
       first = bed + 1
