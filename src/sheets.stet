@@ -72,7 +72,8 @@ fn spelling_key(name: Str) -> Text {
 fn spelled_out(name: Str) -> Text {
   var text = ""
   for char in name.chars {
-    if unicode.is_default_ignorable(char) or (char.is_space() and char != ' ') {
+    takes_no_room = unicode.is_default_ignorable(char) or unicode.char_width(char) == 0
+    if takes_no_room or (char.is_space() and char != ' ') {
       text += "<U+{Int(char).hex(4).upper_ascii()}>"
     } else {
       text.push_char(char)

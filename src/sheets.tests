@@ -64,6 +64,11 @@ test "a gully isn't taken for two because of a space or an unseen character" {
     == "line 3: the gully {shown} is spelled Aloe N elsewhere"
 }
 
+test "two ways to type an accent are told apart in the message" {
+  expect mistake_in("{heading}Kar\u{ee},x,1,2\nKari\u{302},y,2,2")
+    == "line 3: the gully Kari<U+0302> is spelled Kar\u{ee} elsewhere"
+}
+
 // Spells "aloe north" in a way that a reader wouldn't take for another name.
 fn same_to_a_reader(edit rng: Rng) -> Text {
   spaces = [" ", "  ", "\t", "\n", "\u{a0}", "\u{2009}", "\u{202f}", "\u{3000}"]
