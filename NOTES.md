@@ -7,6 +7,17 @@
 - **What do the camp's records look like?** SPEC.md gives no format, so README.md's CSV sheets are
   ours. They take heights, so a log of depths has to be negated first.
 - **Which of two conflicting pins should give way?** For now, the later one in the sheet.
+- **How many oxides should a match need?** For now, one. So a bed with only SiO2 measured can score
+  1.000 and take the place of a fully analysed one, and the report doesn't show that. The alternative
+  is a minimum, below which a pair has no score.
+- **Should oxides come from a fixed list?** For now, every extra column of the beds is one, and only
+  the "Oxides" line shows it. Columns of latitude and longitude can lift a score from 0.88 to 0.93.
+- **Is there a list of the camp's gullies?** Without one, "Aleo" for "Aloe" is a new gully, whose beds
+  can match Aloe's own. Only the count of gullies shows it.
+- **May a name hold a slash?** For now it may, so gully "A/b" bed "x" prints just as gully "A" bed
+  "b/x" does. The alternative is to refuse such a pair.
+- **Are three decimals enough for a score?** One just below the threshold can look equal to it, as in
+  "rejected because it implies C/z = B/y, which scores only 0.920".
 
 ## Rules that must always hold
 1. A matched group holds at most one bed from each gully.
@@ -33,7 +44,6 @@
 - Two beds with no oxide to compare count neither for nor against a group, so only a pin can match a
   bed that has no analysis.
 - A group may hold a pair that scores below the threshold, if its other pairs outweigh that.
-- Scores are printed rounded to three decimals, so one just below the threshold can look equal to it.
 - A fossil at a bed's own height is reported as within it, and bracketed by the beds on either side.
 - A fossil in a gully with no logged beds is listed with a remark, and isn't an error.
 - Ties are broken by gully name and height, so renaming a gully can change a close result.

@@ -67,10 +67,12 @@ and refits each gully in turn, splits any group that nothing holds together, and
 until the total gain stops rising. Beds that are pinned together move as one.
 
 The result is always consistent, but may not be the best possible. Neighbouring eruptions with nearly
-the same chemistry can be mixed up, so pin those where you know better.
+the same chemistry can be mixed up, so pin those where you know better. A pin changes where
+the search starts, so even one that it already keeps can change other close matches.
 
 400 beds in 20 gullies take 0.2 s, 2,000 in 50 take 3 s, and 5,000 in 100 take 20 s and 200 MB. If
 every bed looks like every other, 2,000 can take a minute, and so can 5,000 with patchy analyses.
+Each pair of gullies is scored separately, so 2,000 beds spread over 1,000 gullies take 30 s.
 
 ## What's proved
 
@@ -113,6 +115,7 @@ read, and stop at the values that are handed on to be printed.
 - A refit is compared with every placement on small sites. At its limit it can miss the best fit, and
   a test shows that the search then keeps the better one that it had.
 - The search's quality is compared with trying every alignment on small sites, and with the known
-  truth on made-up sites of up to 2,000 beds. It hasn't been tried on real field data.
+  truth on made-up sites of up to 2,000 beds. The smaller ones are tried with true pins too. It hasn't
+  been tried on real field data.
 
 The shape and range of Python's answers are checked at run time, as is that each old link has a score.
