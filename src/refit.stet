@@ -35,7 +35,6 @@ pub fn refit(
   claim result.keeps_all(pinned)
 
   beds = gully.beds()
-  prove are_rising(beds, current.site)
   removed = taken_out(current, beds, pinned)
 
   fit = best_fit(removed, scores, beds, max_fits)

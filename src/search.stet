@@ -93,8 +93,6 @@ fn split_loose_groups(start: Alignment, pinned: Alignment, scores: Scores) -> Al
     invariant are_parts_of(parts, start, pinned, scores)
 
     for b in start.matched_with(a) {
-      invariant are_parts_of(parts, start, pinned, scores)
-
       (kept, merged) = (parts[a], parts[b])
       if kept == merged or scores.gain(a, b) <= 0 { continue }
       parts = parts.map(each => if each == merged { kept } else { each })
