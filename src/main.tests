@@ -56,6 +56,45 @@ test "true pins don't merge two eruptions that are told apart without them" {
   }
 }
 
+fn report_on_beds(sheet: Str, options: [Text] = []) -> Text {
+  Fs.files["beds"] = copy sheet.bytes
+  Env.arguments = ["beds"]
+  Env.arguments.extend(options)
+  Stdout.out.clear()
+  expect main() == 0
+  Stdout.out.utf8_lossy()
+}
+
+test "a latitude and a longitude don't make unlike beds one ash" {
+  report = report_on_beds("""
+    gully,bed,height,Al2O3,CaO,Fe2O3,longitude,latitude
+    Aloe,x,1,10,1,5,36.2,3.95
+    Baobab,y,1,8.8,0.88,4.4,36.2,3.95
+    """)
+  expect not report.contains("Aloe/x = Baobab/y")
+}
+
+test "a column of notes is allowed, and the columns that aren't used are named" {
+  expect report_on_beds("""
+    gully,bed,height,notes,Al2O3,CaO,Fe2O3,longitude,latitude
+    Aloe,x,1,grey and fine,10,1,5,36.2,3.95
+    Baobab,y,1,,8.8,0.88,4.4,36.2,3.95
+    """)
+    == """
+      2 beds in 2 gullies, matched at a threshold of 0.92
+      Oxides: Al2O3, CaO, Fe2O3
+      Not used: latitude, longitude, notes
+
+      Shared bed order, from the top down
+        Group  Lies above  Lowest score  Beds
+        G2     -           -             Baobab/y
+        G1     -           -             Aloe/x
+
+      Old links: 0 kept, 0 rejected
+
+      """
+}
+
 test "a sheet may have no beds" {
   Env.arguments = ["no-beds"]
   expect main() == 0 and Stdout.out.starts_with("0 beds in 0 gullies")
