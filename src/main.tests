@@ -1,4 +1,4 @@
-import random
+import random { Rng }
 import sim
 import system { FakeDisk, FakeEnv, FakeLog, FakeStdout }
 import ./old_module { Comparison, OldModule }
@@ -93,6 +93,71 @@ test "a column of notes is allowed, and the columns that aren't used are named" 
       Old links: 0 kept, 0 rejected
 
       """
+}
+
+data Column { heading: Text, cells: List<Text> }
+
+const drawn_beds = 6
+
+// Some of the headings, each in a random case and with cells drawn from `cells`.
+fn drawn_columns(headings: Str, cells: [Text], edit rng: Rng) -> List<Column> {
+  var columns = List<Column>()
+  share = rng.float()
+  for word in headings.words() {
+    if not rng.chance(share) { continue }
+    spellings: List<Text> = [word, word.lower_ascii(), word.upper_ascii()]
+    columns.push(Column {
+      heading: spellings[rng.below(spellings.size)],
+      cells: List.filled_by(drawn_beds, _ => cells[rng.below(cells.size)]),
+    })
+  }
+
+  columns
+}
+
+// The beds are in three gullies.
+fn sheet_with(columns: [Column]) -> Text {
+  var sheet = "gully,bed,height{columns.map(column => ",{column.heading}").join("")}\n"
+  for bed in 0..drawn_beds {
+    sheet += "g{bed % 3},b{bed},{bed}{columns.map(column => ",{column.cells[bed]}").join("")}\n"
+  }
+
+  sheet
+}
+
+fn headings_of(columns: [Column]) -> Text {
+  columns.map(column => column.heading).sorted().join(", ")
+}
+
+test "every oxide is used, and other columns change nothing but the line that names them" (
+  seed: u32,
+) {
+  var rng = random.new(seed)
+  oxides = drawn_columns(
+    "SiO2 TiO2 Al2O3 Fe2O3 FeO MnO MgO CaO Na2O K2O P2O5 Cl F",
+    ["", "0", "9", "9.5", "9.7", "10", "10", "10.2"],
+    edit rng,
+  )
+  others = drawn_columns(
+    "latitude notes Total Zr SiO FeOt Cl2 gully_a",
+    ["", "0", "3.95", "36.2", "-1", "nan", "n.d.", "\"grey, \"\"fine\"\"\nash\""],
+    edit rng,
+  )
+  var mixed = copy oxides
+  for column in others { mixed.insert(rng.below(mixed.size + 1), column) }
+
+  var expected = report_on_beds(sheet_with(oxides)).lines().map(line => "{line}")
+  measured = oxides.filter(oxide => oxide.cells.any(cell => not cell.is_empty()))
+  expect expected[1]
+    == if measured.is_empty() { "Oxides: -" } else { "Oxides: {headings_of(measured)}" }
+
+  if not others.is_empty() { expected.insert(2, "Not used: {headings_of(others)}") }
+  expect report_on_beds(sheet_with(mixed)) == "{expected.join("\n")}\n"
+  for call in OldModule.compare.calls {
+    for analysis in call.args.first + call.args.second {
+      expect others.all(other => not analysis.has(other.heading))
+    }
+  }
 }
 
 test "a sheet may have no beds" {
