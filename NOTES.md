@@ -10,8 +10,6 @@
 - **How many oxides should a match need?** For now, one. So a bed with only SiO2 measured can score
   1.000 and take the place of a fully analysed one, and the report doesn't show that. The alternative
   is a minimum, below which a pair has no score.
-- **Should oxides come from a fixed list?** For now, every extra column of the beds is one, and only
-  the "Oxides" line shows it. Columns of latitude and longitude can lift a score from 0.88 to 0.93.
 - **Is there a list of the camp's gullies?** Without one, "Aleo" for "Aloe" is a new gully, whose beds
   can match Aloe's own. Only the count of gullies shows it.
 - **May a name hold a slash?** For now it may, so gully "A/b" bed "x" prints just as gully "A" bed
@@ -30,11 +28,14 @@
 6. A fossil is bracketed by the nearest beds below and above it in its own gully.
 7. The order of the rows in my sheet of beds doesn't change the answer.
 8. No beds are called the same ash unless pins or scores from the threshold up connect them.
+9. A column that isn't used never changes a score or a match.
 
 ## Other rules
 - A bed has one height and no thickness. Two beds of a gully can't share a height or a name.
 - A height has at most three decimals, and is refused rather than rounded.
 - An oxide's amount is blank or a number from 0 up, so "n.d." and "<0.01" are refused.
+- An oxide whose column is blank throughout is on neither the "Oxides" line nor the "Not used" line.
+- No two columns may have exactly the same heading, even if they aren't used.
 - Names are matched exactly, apart from spaces at their ends. Gully names that differ only in case,
   spacing or characters that don't show are refused.
 - The required headings may be in any case and order. Blank rows are skipped, and so are extra named

@@ -47,9 +47,13 @@ datum in each gully.
 
 | Sheet | Columns |
 |-|-|
-| beds | `gully`, `bed`, `height`. **Every other column is an oxide.** Leave a cell blank if it wasn't measured. |
+| beds | `gully`, `bed`, `height`, and a column for each oxide. Leave a cell blank if it wasn't measured. |
 | `--fossils` | `fossil`, `gully`, `height` |
 | `--pins` | `gully_a`, `bed_a`, `gully_b`, `bed_b`. Put the surest first: where pins conflict, the earlier ones are kept. |
+
+The oxides are the columns headed SiO2, TiO2, Al2O3, Fe2O3, FeO, MnO, MgO, CaO, Na2O, K2O, P2O5, Cl or
+F, in any case, and none may have two columns. Other named columns may hold anything. They're listed
+in the report as "Not used", so look there for a mistyped oxide.
 
 `--threshold` sets the lowest score that suggests the same ash, which is 0.92 by default.
 
@@ -109,6 +113,7 @@ read, and stop at the values that are handed on to be printed.
   the report. Generated surveys of up to 40 beds, with missing and tied scores, go through the whole
   command, and a separate reader checks the groups, columns, counts, reasons and fossils that it
   prints. The groups, counts and reasons are also checked on a site of 2,000 beds.
+- That a column which isn't used changes nothing but the "Not used" line, and never reaches Python.
 - That the "=" in a pin's conflict comes from earlier pins, and not from chemistry.
 - That the order of the beds' rows doesn't change the printed report.
 - That the search ends, and that nothing else crashes, such as an index that's out of range.

@@ -40,7 +40,8 @@ fn read_sheet<T: Owned>(file: cli.File, parse: fn(Str) -> T fails sheets.Mistake
 }
 
 fn run(options: Options) {
-  site = Frozen.of(read_sheet(options.beds, text => sheets.read_beds(text)))
+  logged = read_sheet(options.beds, text => sheets.read_beds(text))
+  site = Frozen.of(take logged.site)
   var pins = List<Link>(), fossils = List<Fossil>()
   if options.pins is some(file) {
     pins = read_sheet(file, text => sheets.read_pins(text, site))
@@ -60,7 +61,8 @@ fn run(options: Options) {
     fail Failure { cause: :old_module, message }
   }
 
-  io.write_stdout(report.write(correlate(site, pins, old_results), fossils)) catch e {
+  found = correlate(site, pins, old_results)
+  io.write_stdout(report.write(found, fossils, logged.unused_columns)) catch e {
     fail Failure { cause: :lost_output, message: "the report is incomplete: {e}" }
   }
 }

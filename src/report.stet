@@ -9,8 +9,8 @@ import ./old_links { Reason }
 import ./scores { Score }
 import ./site { BedId, Link, Site }
 
-pub fn write(found: Correlation, fossils: [Fossil]) -> Text {
-  var sections: List<Text> = [summary(found)]
+pub fn write(found: Correlation, fossils: [Fossil], unused_columns: [Text]) -> Text {
+  var sections: List<Text> = [summary(found, unused_columns)]
   if not found.pins.is_empty() { sections.push(pins_section(found)) }
   sections.push(order_section(found))
   sections.push(old_links_section(found))
@@ -18,14 +18,20 @@ pub fn write(found: Correlation, fossils: [Fossil]) -> Text {
   sections.join("\n")
 }
 
-// The oxides are listed so that a stray column, such as a latitude, gets noticed.
-fn summary(found: Correlation) -> Text {
+// The unused columns are listed so that a mistyped oxide gets noticed.
+fn summary(found: Correlation, unused_columns: [Text]) -> Text {
   site = found.alignment.site
   beds = site.beds.size.with_noun("bed", "beds")
   gullies = site.gullies().size.with_noun("gully", "gullies")
   oxides = Set.of(site.beds.flat_map(bed => bed.analysis.keys())).keys().sorted()
-  line("{beds} in {gullies}, matched at a threshold of {found.old_results.scores.threshold}")
-    + line("Oxides: {list_or_dash(oxides)}")
+  var text =
+    line("{beds} in {gullies}, matched at a threshold of {found.old_results.scores.threshold}")
+  text += line("Oxides: {list_or_dash(oxides)}")
+  if not unused_columns.is_empty() {
+    text += line("Not used: {unused_columns.sorted().join(", ")}")
+  }
+
+  text
 }
 
 fn pins_section(found: Correlation) -> Text {

@@ -9,12 +9,13 @@ fn report_on(bed_counts: [Int], listed: [(Str, Int)], pins: Str, fossils: [Fossi
   links =
     listed.filter(((_, percent)) => percent >= 90).flat_map(((text, _)) => links_in(site, text))
   old_results = OldResults { scores: scores_for(site, listed), links }
-  write(correlate(site, links_in(site, pins), old_results), fossils)
+  write(correlate(site, links_in(site, pins), old_results), fossils, [])
 }
 
 fn report_on_sheet(text: Str) -> Text {
-  site = Frozen.of(sheets.read_beds(text))
-  write(correlate(site, [], ask_old_module(site, 0.92)), [])
+  logged = sheets.read_beds(text)
+  site = Frozen.of(logged.site)
+  write(correlate(site, [], ask_old_module(site, 0.92)), [], logged.unused_columns)
 }
 
 test "a loop through three gullies is spelled out" {
@@ -78,7 +79,7 @@ test "beds with no oxide in common aren't left matched once the bed between them
 }
 
 test "a name can't put control characters in the report" {
-  sheet = "gully,bed,height,\u{1b}Fe\n\u{1b}A,x,1,1\n\u{1b}A,y,2,2\nB,x,1,2\nB,y,2,1"
+  sheet = "gully,bed,height,FeO,\u{1b}Fe\n\u{1b}A,x,1,1,\n\u{1b}A,y,2,2,\nB,x,1,2,\nB,y,2,1,"
   report = report_on_sheet(sheet)
   expect report.contains("1 rejected") and not report.contains("\u{1b}")
 }

@@ -8,15 +8,29 @@ pub data Mistake { message: Text }
 
 const bed_columns: List<Text> = ["gully", "bed", "height"]
 
-// Every other column is an oxide.
-pub fn read_beds(text: Str) -> Site {
+const default_oxides: List<Text> = [
+  "SiO2", "TiO2", "Al2O3", "Fe2O3", "FeO", "MnO", "MgO", "CaO", "Na2O", "K2O", "P2O5", "Cl", "F",
+]
+
+// Nothing is kept of a column that isn't used but its heading.
+pub data LoggedBeds { site: Site, unused_columns: List<Text> }
+
+pub fn read_beds(text: Str) -> LoggedBeds {
+  sheet = Sheet.read(text, bed_columns)
+  other_columns = sheet.columns.filter(column => not bed_columns.has(column))
+  oxides = oxide_columns(other_columns, default_oxides)
   var beds = List<Bed>(), spellings = Spellings {}
-  for row in read_rows(text, bed_columns) {
+  for row in sheet.rows {
     gully = spellings.gully_in(row)
-    beds.push(Bed { gully, name: row.text("bed"), height: row.height(), analysis: row.analysis() })
+    beds.push(Bed {
+      gully,
+      name: row.text("bed"),
+      height: row.height(),
+      analysis: row.analysis(oxides),
+    })
   }
 
-  Site.of(beds) catch e {
+  site = Site.of(beds) catch e {
     message = match e {
       :same_name(bed) => "{bed.label()} is listed twice"
       :same_height(a, b) => "{a.label()} and {b.label()} are at the same height"
@@ -24,11 +38,24 @@ pub fn read_beds(text: Str) -> Site {
 
     fail Mistake { message }
   }
+
+  LoggedBeds { site, unused_columns: other_columns.filter(column => not oxides.has(column)) }
+}
+
+// The columns that are headed by a listed oxide, as the sheet spells and orders them.
+fn oxide_columns(columns: [Text], listed: [Text]) -> List<Text> {
+  for oxide in listed {
+    if columns.filter(column => unicode.equals_no_case(column, oxide)) is [one, other, ..] {
+      fail Mistake { message: "{one} and {other} are two columns for one oxide" }
+    }
+  }
+
+  columns.filter(column => listed.any(oxide => unicode.equals_no_case(column, oxide)))
 }
 
 pub fn read_pins(text: Str, site: Site) -> List<Link> {
   var pins = List<Link>()
-  for row in read_rows(text, ["gully_a", "bed_a", "gully_b", "bed_b"]) {
+  for row in Sheet.read(text, ["gully_a", "bed_a", "gully_b", "bed_b"]).rows {
     pins.push(Link { a: row.bed(site, "gully_a", "bed_a"), b: row.bed(site, "gully_b", "bed_b") })
   }
 
@@ -37,7 +64,7 @@ pub fn read_pins(text: Str, site: Site) -> List<Link> {
 
 pub fn read_fossils(text: Str, site: Site) -> List<Fossil> {
   var fossils = List<Fossil>(), spellings = Spellings.of(site)
-  for row in read_rows(text, ["fossil", "gully", "height"]) {
+  for row in Sheet.read(text, ["fossil", "gully", "height"]).rows {
     gully = spellings.gully_in(row)
     fossils.push(Fossil { name: row.text("fossil"), gully, height: row.height() })
   }
@@ -86,14 +113,17 @@ fn spelled_out(name: Str) -> Text {
 // `cells` has only those that aren't blank, by column.
 type Row { line: Size, cells: Map<Text, Text> }
 
-fn read_rows(text: Str, required: [Text]) -> List<Row> {
-  parse_rows(text, required) catch csv.ParseError(e) {
+// `columns` has only those with a name.
+type Sheet { columns: List<Text>, rows: List<Row> }
+
+fn Sheet.read(text: Str, required: [Text]) -> Sheet {
+  Sheet.parse(text, required) catch csv.ParseError(e) {
     fail Mistake { message: "line {e.line}: {e.kind.message()}" }
   }
 }
 
 // This finds the headings itself, since csv.named_reader wouldn't skip every blank row.
-fn parse_rows(text: Str, required: [Text]) -> List<Row> {
+fn Sheet.parse(text: Str, required: [Text]) -> Sheet {
   var reader = csv.reader(text, ',')
   headings = next_cells(edit reader) else []
   names: List<Text> = headings.map(heading => {
@@ -125,7 +155,7 @@ fn parse_rows(text: Str, required: [Text]) -> List<Row> {
     rows.push(row)
   }
 
-  rows
+  Sheet { columns: named, rows }
 }
 
 // The trimmed cells of the next row that isn't blank.
@@ -150,10 +180,10 @@ fn Row.height(self) -> Height {
     else fail @mistake("height has to be metres, with at most 3 decimals, not \"{cell}\"")
 }
 
-fn Row.analysis(self) -> Analysis {
+fn Row.analysis(self, oxides: [Text]) -> Analysis {
   var analysis = Map<Text, F64>()
-  for oxide, cell in @cells {
-    if bed_columns.has(oxide) { continue }
+  for oxide in oxides {
+    cell = @cells.get(oxide) else continue
     if cell.to_float() is some(amount) and amount >= 0.0 {
       analysis[oxide] = amount
     } else {

@@ -7,16 +7,17 @@ fn mistake_in(text: Str) -> Text {
   "no mistake"
 }
 
+fn site_in(text: Str) -> Site { read_beds(text).site }
+
 test "a sheet is read as a spreadsheet saves it" {
-  site =
-    read_beds("\u{feff}Height, Gully ,FeO,BED,CaO,\r\n,,,,,\r\n-1.5,\"Aloe, N\", 3.1 ,T1,,\r\n")
+  site = site_in("\u{feff}Height, Gully ,FeO,BED,CaO,\r\n,,,,,\r\n-1.5,\"Aloe, N\", 3.1 ,T1,,\r\n")
   analysis: Analysis = Map.of_pairs([("FeO", 3.1)])
   expect site.beds == [Bed { gully: "Aloe, N", name: "T1", height: -1.5, analysis }]
 }
 
 test "a blank row is skipped, even above the headings or with too few cells" {
   sheet = each(",,,\n{heading}A,x,1,2", "{heading}A,x,1,2\n \n", "{heading},,\nA,x,1,2")
-  expect read_beds(sheet).beds.size == 1
+  expect site_in(sheet).beds.size == 1
 }
 
 test "blank rows of any width, anywhere, change nothing but the line numbers" (seed: u32) {
@@ -31,7 +32,7 @@ test "blank rows of any width, anywhere, change nothing but the line numbers" (s
     sheet += line
   }
 
-  expect read_beds(sheet).beds == read_beds(lines.join("")).beds
+  expect site_in(sheet).beds == site_in(lines.join("")).beds
   expect mistake_in("{sheet}C,,1,2") == "line {sheet.count("\n") + 1}: bed is blank"
 }
 
@@ -41,6 +42,12 @@ test "a row has to be as wide as the headings, and no heading may repeat" {
   expect mistake_in("gully,bed,height,FeO,{each("FeO", " FeO ", "Height")}")
     == "line 1: two columns have the same name"
   expect mistake_in("gully,bed,height,,\nA,x,1,,") == "no mistake"
+}
+
+test "an oxide can't have two columns, even if one is blank" {
+  expect mistake_in("gully,bed,height,FeO,CaO,FEO\nA,x,1,2,3,")
+    == "FeO and FEO are two columns for one oxide"
+  expect read_beds("gully,bed,height,notes,Notes").unused_columns == ["notes", "Notes"]
 }
 
 test "mistakes in the beds are refused, and named" {
@@ -90,10 +97,10 @@ test "names that read alike are one gully, or else are refused" (seed: u32) {
   var rng = random.new(seed)
   (one, other) = (same_to_a_reader(edit rng), same_to_a_reader(edit rng))
   first_row = "{heading}\"{one}\",x,1,2\n"
-  site = read_beds(first_row)
+  site = site_in(first_row)
   (beds, fossils) = ("{first_row}\"{other}\",y,2,2", "fossil,gully,height\njaw,\"{other}\",2")
   if unicode.trim(one) == unicode.trim(other) {
-    expect read_beds(beds).gullies().size == 1
+    expect site_in(beds).gullies().size == 1
     expect read_fossils(fossils, site)[0].gully == site.beds[0].gully
   } else {
     expect mistake_in(beds).contains(" is spelled ")
@@ -102,7 +109,7 @@ test "names that read alike are one gully, or else are refused" (seed: u32) {
 }
 
 test "names that read differently are different gullies" {
-  expect read_beds("{heading}1 11,x,1,2\n11 1,x,1,2\n111,x,1,2").gullies().size == 3
+  expect site_in("{heading}1 11,x,1,2\n11 1,x,1,2\n111,x,1,2").gullies().size == 3
 }
 
 test "a height has to be exact" {
@@ -118,7 +125,7 @@ test "an amount has to be a number that could be measured" {
 }
 
 test "a pin has to name beds that exist" {
-  site = read_beds("{heading}B,x,1,2\nA,x,1,2")
+  site = site_in("{heading}B,x,1,2\nA,x,1,2")
   expect read_pins("gully_a,bed_a,gully_b,bed_b\nB,x,A,x", site) == [Link { a: 1, b: 0 }]
   expect read_pins("gully_a,bed_a,gully_b,bed_b\nB,x,A,y", site) fails Mistake {
     message: "line 2: there's no bed A/y",
@@ -126,7 +133,7 @@ test "a pin has to name beds that exist" {
 }
 
 test "a fossil may be in a gully with no ash, but not in a misspelled one" {
-  site = read_beds("{heading}A,x,1,2")
+  site = site_in("{heading}A,x,1,2")
   expect read_fossils("fossil,gully,height,finder\njaw,Z,2.5,Kamoya", site)
     == [Fossil { name: "jaw", gully: "Z", height: 2.5 }]
   expect read_fossils("fossil,gully,height\njaw,a,2.5", site) fails Mistake {

@@ -69,9 +69,9 @@ fn Survey.add_scores(edit self, edit rng: Rng) {
   }
 }
 
-// Each bed's only oxide is its position, by which the old module knows it.
+// Each bed's only amount is its position, by which the old module knows it.
 pub fn Survey.beds_sheet(self) -> Text {
-  var sheet = "gully,bed,height,position\n"
+  var sheet = "gully,bed,height,SiO2\n"
   for at, bed in @beds { sheet += "{bed.gully},{bed.name},{bed.metres()},{at}\n" }
   sheet
 }
@@ -104,5 +104,5 @@ pub Survey is OldModule {
 }
 
 fn position_of(analysis: Analysis) -> Size {
-  Size(analysis["position"].to_int() else panic("a position is a whole number"))
+  Size(analysis["SiO2"].to_int() else panic("a position is a whole number"))
 }
