@@ -35,6 +35,8 @@
 - A height has at most three decimals, and is refused rather than rounded.
 - An oxide's amount is blank or a number from 0 up, so "n.d." and "<0.01" are refused.
 - An oxide whose column is blank throughout is on neither the "Oxides" line nor the "Not used" line.
+- `--oxides` drops the spaces around its names, and a repeat is harmless. A blank name, or gully, bed
+  or height, is a wrong option.
 - No two columns may have exactly the same heading, even if they aren't used.
 - Names are matched exactly, apart from spaces at their ends. Gully names that differ only in case,
   spacing or characters that don't show are refused.

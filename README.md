@@ -52,8 +52,9 @@ datum in each gully.
 | `--pins` | `gully_a`, `bed_a`, `gully_b`, `bed_b`. Put the surest first: where pins conflict, the earlier ones are kept. |
 
 The oxides are the columns headed SiO2, TiO2, Al2O3, Fe2O3, FeO, MnO, MgO, CaO, Na2O, K2O, P2O5, Cl or
-F, in any case, and none may have two columns. Other named columns may hold anything. They're listed
-in the report as "Not used", so look there for a mistyped oxide.
+F. `--oxides Zr,Nb,CaO` replaces that list, and each of its names has to have a column. Either list
+matches headings in any case, and no oxide may have two columns. Other named columns may hold
+anything. The report lists them as "Not used", so look there for a mistyped oxide.
 
 `--threshold` sets the lowest score that suggests the same ash, which is 0.92 by default.
 

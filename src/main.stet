@@ -1,4 +1,4 @@
-// ashlink BEDS [--fossils FILE] [--pins FILE] [--threshold SCORE]
+// ashlink BEDS [--fossils FILE] [--pins FILE] [--threshold SCORE] [--oxides NAMES]
 //
 // Reads the sheets, has the old Python module score the beds, and prints one consistent alignment.
 import cli
@@ -10,18 +10,21 @@ import ./correlation { correlate }
 import ./fossils { Fossil }
 import ./report
 import ./scores { Score, WrongAnswer, ask_old_module }
-import ./sheets
+import ./sheets { ChosenOxides }
 import ./site { Link }
 
 // Matches ash beds between gullies, without contradicting the order of any.
 data Options {
-  beds: cli.File,           // a CSV file with gully, bed, height and a column for each oxide
-  fossils: cli.File?,       // a CSV file with fossil, gully and height
-  pins: cli.File?,          // a CSV file with gully_a, bed_a, gully_b and bed_b, surest first
+  beds: cli.File,  // a CSV file with gully, bed, height and a column for each oxide
+  fossils: cli.File?,  // a CSV file with fossil, gully and height
+  pins: cli.File?,  // a CSV file with gully_a, bed_a, gully_b and bed_b, surest first
   threshold: Score = 0.92,  // the lowest score that suggests the same ash
+  oxides: ChosenOxides?,  // the columns to match on, as in Zr,Nb,CaO, in place of the usual oxides
 }
 
-Options is cli.Cli { beds as "BEDS", threshold as "--threshold SCORE" }
+Options is cli.Cli {
+  beds as "BEDS", threshold as "--threshold SCORE", oxides as "--oxides NAMES"
+}
 
 table Cause   | exit_code: u8 {
   bad_sheet   | 1
@@ -40,7 +43,7 @@ fn read_sheet<T: Owned>(file: cli.File, parse: fn(Str) -> T fails sheets.Mistake
 }
 
 fn run(options: Options) {
-  logged = read_sheet(options.beds, text => sheets.read_beds(text))
+  logged = read_sheet(options.beds, text => sheets.read_beds(text, options.oxides))
   site = Frozen.of(take logged.site)
   var pins = List<Link>(), fossils = List<Fossil>()
   if options.pins is some(file) {

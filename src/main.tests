@@ -160,6 +160,28 @@ test "every oxide is used, and other columns change nothing but the line that na
   }
 }
 
+const trace_elements =
+  "gully,bed,height,CaO,Nb,Zr\nAloe,x,1,1,100,1000\nBaobab,y,1,0.2,98,980\nCroton,z,1,1,,1000\n"
+
+test "--oxides replaces the list, whatever its names' case, spacing, order and repeats" {
+  report = report_on_beds(trace_elements, ["--oxides", each("zr, Nb", " NB ,Zr,nb,Zr\u{a0}")])
+  expect report.contains("\nOxides: Nb, Zr\nNot used: CaO\n\n")
+  expect report.contains("0.980         Aloe/x = Baobab/y")
+}
+
+test "--oxides can't have a blank name, or a column that places the bed" {
+  names = each("", " ", "FeO,", ",FeO", "FeO, ,FeO", "gully", "FeO,Bed", " HEIGHT ")
+  Env.arguments = ["beds", "--oxides", names]
+  expect main() == 2 and Stdout.out.is_empty()
+}
+
+test "a chosen oxide with no column is a mistake in the sheet" {
+  Fs.files["beds"] = copy trace_elements.bytes
+  Env.arguments = ["beds", "--oxides", "Zr,Rb"]
+  expect main() == 1 and Stdout.out.is_empty()
+  expect Log.lines == ["ashlink: beds: there's no column named Rb"]
+}
+
 test "a sheet may have no beds" {
   Env.arguments = ["no-beds"]
   expect main() == 0 and Stdout.out.starts_with("0 beds in 0 gullies")
