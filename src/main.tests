@@ -182,6 +182,88 @@ test "a chosen oxide with no column is a mistake in the sheet" {
   expect Log.lines == ["ashlink: beds: there's no column named Rb"]
 }
 
+const one_bed_of_silica_only =
+  "gully,bed,height,SiO2,CaO,Fe2O3\nAloe,A1,1,75,1,5\nBaobab,B1,1,75,0.97,5\nBaobab,B2,4,75,,\n"
+
+test "a bed with one oxide doesn't take the place of a fully analysed one" {
+  expect report_on_beds(one_bed_of_silica_only) == """
+    3 beds in 2 gullies, matched at a threshold of 0.92
+    Oxides: CaO, Fe2O3, SiO2
+
+    Shared bed order, from the top down
+      Group  Lies above  Lowest score  Beds
+      G2     G1          -             Baobab/B2
+      G1     -           0.990         Aloe/A1 = Baobab/B1
+
+    Old links: 0 kept, 1 rejected
+      Aloe/A1 = Baobab/B2 (score 1.000)
+        rejected because its beds share only 1 of the 3 oxides needed
+
+    """
+}
+
+test "a pin can match beds with too few oxides, and their old link is then kept" {
+  Fs.files["pins"] = copy "gully_a,bed_a,gully_b,bed_b\nAloe,A1,Baobab,B2\n".bytes
+  expect report_on_beds(one_bed_of_silica_only, ["--pins", "pins"]) == """
+    3 beds in 2 gullies, matched at a threshold of 0.92
+    Oxides: CaO, Fe2O3, SiO2
+
+    Pins: 1 kept, 0 conflicting
+
+    Shared bed order, from the top down
+      Group  Lies above  Lowest score  Beds
+      G2     G1          -             Aloe/A1 = Baobab/B2
+      G1     -           -             Baobab/B1
+
+    Old links: 1 kept, 0 rejected
+
+    """
+}
+
+test "if there are fewer than three oxides, all of them are needed" {
+  expect report_on_beds(trace_elements, ["--oxides", "zr, Nb"]) == """
+    3 beds in 3 gullies, matched at a threshold of 0.92
+    Oxides: Nb, Zr
+    Not used: CaO
+
+    Shared bed order, from the top down
+      Group  Lies above  Lowest score  Beds
+      G2     -           -             Croton/z
+      G1     -           0.980         Aloe/x = Baobab/y
+
+    Old links: 1 kept, 2 rejected
+      Aloe/x = Croton/z (score 1.000)
+        rejected because its beds share only 1 of the 2 oxides needed
+      Baobab/y = Croton/z (score 0.980)
+        rejected because its beds share only 1 of the 2 oxides needed
+
+    """
+}
+
+test "an amount of zero is a measurement" {
+  expect report_on_beds("""
+    gully,bed,height,SIO2,CaO,MgO,Fe2O3
+    Aloe,K80/225,1,75,1,0,5
+    Baobab,y,1,75,0.98,0,
+    """)
+    == """
+      2 beds in 2 gullies, matched at a threshold of 0.92
+      Oxides: CaO, Fe2O3, MgO, SIO2
+
+      Shared bed order, from the top down
+        Group  Lies above  Lowest score  Beds
+        G1     -           0.990         Aloe/K80/225 = Baobab/y
+
+      Old links: 1 kept, 0 rejected
+
+      """
+}
+
+test "an oxide that was measured in no bed isn't needed" {
+  report = report_on_beds("gully,bed,height,FeO,CaO,MgO\nA,x,1,19,,19\nB,y,1,20,,20\n")
+  expect report.contains("\nOxides: FeO, MgO\n\n") and report.contains("0.950         A/x = B/y\n")
+}
+
 test "a sheet may have no beds" {
   Env.arguments = ["no-beds"]
   expect main() == 0 and Stdout.out.starts_with("0 beds in 0 gullies")
