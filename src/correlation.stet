@@ -16,6 +16,7 @@ pub data Correlation {
 
 pub fn correlate(site: Frozen<Site>, pins: [Link], take old_results: OldResults) -> Correlation {
   require pins.all(pin => pin.a < site.beds.size and pin.b < site.beds.size)
+  proved require old_results.scores.rest_on_enough_oxides(site)
   claim identical(result.alignment.site, site)
 
   // Every pin is kept in the final alignment, or else reported.

@@ -2,11 +2,12 @@
 import ./surveys { Find, Pair, Survey, threshold_percent }
 
 // `level_of` has each bed's group as it was printed, from 1 at the bottom.
-type Reading { survey: Survey, level_of: List<Int> }
+type Reading { survey: Survey, level_of: List<Int>, counted_percents: Map<Pair, Int> }
 
 pub fn expect_true_report(report: Str, survey: Survey) {
   rows = section(report, "Shared bed order")[2..].map(cells).reversed()
   reading = read_groups(rows, survey)
+  reading.expect_evidence()
   reading.expect_columns(rows)
   reading.expect_pins(section(report, "Pins"))
   reading.expect_links(section(report, "Old links"))
@@ -51,7 +52,7 @@ fn read_groups(rows: [List<Text>], survey: Survey) -> Reading {
     }
   }
 
-  Reading { survey, level_of }
+  Reading { survey, level_of, counted_percents: survey.counted_percents() }
 }
 
 fn Reading.beds_where(self, is_wanted: fn(Size) -> Bool) -> List<Size> {
@@ -69,11 +70,26 @@ fn Reading.bed_above(self, find: Find) -> Size? {
 }
 
 fn Reading.lowest_percent(self, level: Int, other_level: Int) -> Int? {
-  @survey.percents
+  @counted_percents
     .filter_map((pair, percent) => {
       if @level_of[pair.a] == level and @level_of[pair.b] == other_level { percent } else { none }
     })
     .min()
+}
+
+// Within each group, pins and alike pairs with enough oxides lead from any bed to any other.
+fn Reading.expect_evidence(self) {
+  alike = @counted_percents.filter_map((pair, percent) => {
+    if percent >= threshold_percent { pair } else { none }
+  })
+
+  var parts = List.filled_by(@level_of.size, bed => Int(bed))
+  for pair in @survey.pins + alike {
+    if @level_of[pair.a] != @level_of[pair.b] { continue }
+    parts = parts.map(label => if label == parts[pair.a] { parts[pair.b] } else { label })
+  }
+
+  expect Set.of(parts).size == Set.of(@level_of).size
 }
 
 fn Reading.expect_columns(self, rows: [List<Text>]) {
@@ -152,7 +168,10 @@ fn Reading.expect_links(self, lines: [Text]) {
     heading = "{@pair_text(link)} (score {score_text(@survey.percents[link])})"
     at = lines.find(heading) else panic("a broken link isn't listed")
     reason = lines[at + 1].strip_prefix("rejected because ") else panic("there's no reason")
-    if reason.strip_prefix("it implies ") is some(implied) {
+    if not @counted_percents.has(link) {
+      (shared, needed) = (@survey.oxides_shared(link), @survey.oxides_needed())
+      expect reason == "its beds share only {shared} of the {needed} oxides needed"
+    } else if reason.strip_prefix("it implies ") is some(implied) {
       @expect_unlike(implied, link)
     } else {
       @expect_climb(reason, link, @level_of)
@@ -164,7 +183,7 @@ fn Reading.expect_links(self, lines: [Text]) {
 fn Reading.expect_unlike(self, sentence: Str, link: Pair) {
   words = sentence.replace(",", "").words().map(word => "{word}")
   implied = Pair { a: bed_labeled(@survey, words[0]), b: bed_labeled(@survey, words[2]) }
-  percent = @survey.percents[implied]
+  percent = @counted_percents[implied]
   expect sentence == "{@pair_text(implied)}, which scores only {score_text(percent)}"
   expect @level_of[implied.a] == @level_of[link.a] and @level_of[implied.b] == @level_of[link.b]
   expect percent < threshold_percent

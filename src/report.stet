@@ -23,10 +23,9 @@ fn summary(found: Correlation, unused_columns: [Text]) -> Text {
   site = found.alignment.site
   beds = site.beds.size.with_noun("bed", "beds")
   gullies = site.gullies().size.with_noun("gully", "gullies")
-  oxides = Set.of(site.beds.flat_map(bed => bed.analysis.keys())).keys().sorted()
   var text =
     line("{beds} in {gullies}, matched at a threshold of {found.old_results.scores.threshold}")
-  text += line("Oxides: {list_or_dash(oxides)}")
+  text += line("Oxides: {list_or_dash(site.oxides())}")
   if not unused_columns.is_empty() {
     text += line("Not used: {unused_columns.sorted().join(", ")}")
   }

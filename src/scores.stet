@@ -18,6 +18,8 @@ pub data OldResults { scores: Scores, links: List<Link> }
 pub data WrongAnswer {}
 
 pub fn ask_old_module(site: Site, threshold: Score) -> OldResults {
+  claim if succeeds { result.scores.rest_on_enough_oxides(site) }
+
   analyses = site.beds.map(bed => bed.analysis)
   gullies = site.gullies()
   var rows = List.filled(site.beds.size, List<Score?>()), links = List<Link>()
@@ -66,6 +68,14 @@ pub fn Scores.between(self, a: BedId, b: BedId) -> Score? {
 pub spec fn Scores.score_of(self, a: BedId, b: BedId) -> Score? {
   (earlier, later) = if a < b { (a, b) } else { (b, a) }
   if later < @rows.size and earlier < @rows[later].size { @rows[later][earlier] } else { none }
+}
+
+pub spec fn Scores.rest_on_enough_oxides(self, site: Site) -> Bool {
+  every a in 0..site.beds.size {
+    every b in 0..site.beds.size {
+      if @score_of(a, b) is not none { site.has_enough_oxides(a, b) }
+    }
+  }
 }
 
 pub data ScoredLink { link: Link, score: Score }

@@ -70,6 +70,24 @@ pub fn Site.find(self, gully: Str, name: Str) -> BedId? {
   @beds.find_where(bed => bed.gully == gully and bed.name == name)
 }
 
+// The oxides that were measured in any bed, in sorted order.
+pub fn Site.oxides(self) -> List<Text> {
+  claim result.all_distinct(oxide => oxide)
+  claim every oxide: Text {
+    result.has(oxide) == @beds.any(bed => bed.analysis.has(oxide))
+  }
+
+  Set.of(@beds.flat_map(bed => bed.analysis.keys())).keys().sorted()
+}
+
+// Three oxides were measured in both beds, or else all of the site's were.
+pub spec fn Site.has_enough_oxides(self, a: BedId, b: BedId) -> Bool {
+  a < @beds.size and b < @beds.size and {
+    shared = @oxides().count(oxide => @beds[a].analysis.has(oxide) and @beds[b].analysis.has(oxide))
+    shared >= 3 or shared == @oxides().size
+  }
+}
+
 // Both beds are in one gully, and the first was logged at a lower height.
 pub spec fn Site.is_below(self, lower: BedId, upper: BedId) -> Bool {
   lower < @beds.size

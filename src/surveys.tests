@@ -18,11 +18,14 @@ pub data Survey {
   beds: List<Find>,
   fossils: List<Find>,
   pins: List<Pair>,
+  measured: List<List<Text>>,        // each bed's oxides
   percents: Map<Pair, Int> = Map(),  // each score, both ways round
   links: List<Pair> = [],            // the old module's, from the earlier gully to the later
 }
 
 pub const threshold_percent = 92
+
+const oxide_columns: List<Text> = ["SiO2", "CaO", "FeO", "MgO", "Cl"]
 
 // Up to 40 beds in no order, whose names don't follow their heights, and repeat between gullies.
 pub fn Survey.drawn(edit rng: Rng) -> Survey {
@@ -48,9 +51,35 @@ pub fn Survey.drawn(edit rng: Rng) -> Survey {
 
   pins =
     List.filled_by(rng.below(10), _ => Pair { a: rng.below(beds.size), b: rng.below(beds.size) })
-  var survey = Survey { beds, fossils, pins }
+  var survey = Survey { beds, fossils, pins, measured: drawn_oxides(beds.size, edit rng) }
   survey.add_scores(edit rng)
   survey
+}
+
+// The site has from one to five oxides, and each bed has at least one of them.
+fn drawn_oxides(bed_count: Size, edit rng: Rng) -> List<List<Text>> {
+  oxides = oxide_columns[..1 + rng.below(oxide_columns.size)]
+  blank_tenths = rng.below(6)
+  List.filled_by(bed_count, _ => {
+    surely = oxides[rng.below(oxides.size)]
+    oxides.filter(oxide => oxide == surely or rng.below(10) >= blank_tenths)
+  })
+}
+
+pub fn Survey.oxides_needed(self) -> Int {
+  min(3, oxide_columns.count(oxide => @measured.any(oxides => oxides.has(oxide))))
+}
+
+pub fn Survey.oxides_shared(self, pair: Pair) -> Int {
+  @measured[pair.a].count(oxide => @measured[pair.b].has(oxide))
+}
+
+// The scores that rest on enough oxides.
+pub fn Survey.counted_percents(self) -> Map<Pair, Int> {
+  var counted = copy @percents
+  needed = @oxides_needed()
+  counted.retain((pair, _) => @oxides_shared(pair) >= needed)
+  counted
 }
 
 // The camp's module may not link as the stand-in does, so any pair that has a score may be linked.
@@ -69,10 +98,15 @@ fn Survey.add_scores(edit self, edit rng: Rng) {
   }
 }
 
-// Each bed's only amount is its position, by which the old module knows it.
+// Each of a bed's amounts is its position, by which the old module knows it.
 pub fn Survey.beds_sheet(self) -> Text {
-  var sheet = "gully,bed,height,SiO2\n"
-  for at, bed in @beds { sheet += "{bed.gully},{bed.name},{bed.metres()},{at}\n" }
+  var sheet = "gully,bed,height,{oxide_columns.join(",")}\n"
+  for at, bed in @beds {
+    amounts: List<Text> =
+      oxide_columns.map(oxide => if @measured[at].has(oxide) { "{at}" } else { "" })
+    sheet += "{bed.gully},{bed.name},{bed.metres()},{amounts.join(",")}\n"
+  }
+
   sheet
 }
 
@@ -104,5 +138,5 @@ pub Survey is OldModule {
 }
 
 fn position_of(analysis: Analysis) -> Size {
-  Size(analysis["SiO2"].to_int() else panic("a position is a whole number"))
+  Size(analysis.values()[0].to_int() else panic("a position is a whole number"))
 }
