@@ -7,9 +7,6 @@
 - **What do the camp's records look like?** SPEC.md gives no format, so README.md's CSV sheets are
   ours. They take heights, so a log of depths has to be negated first.
 - **Which of two conflicting pins should give way?** For now, the later one in the sheet.
-- **How many oxides should a match need?** For now, one. So a bed with only SiO2 measured can score
-  1.000 and take the place of a fully analysed one, and the report doesn't show that. The alternative
-  is a minimum, below which a pair has no score.
 - **Is there a list of the camp's gullies?** Without one, "Aleo" for "Aloe" is a new gully, whose beds
   can match Aloe's own. Only the count of gullies shows it.
 - **May a name hold a slash?** For now it may, so gully "A/b" bed "x" prints just as gully "A" bed
@@ -27,7 +24,8 @@
 5. Every old link is either kept or listed as rejected, with a reason that's true.
 6. A fossil is bracketed by the nearest beds below and above it in its own gully.
 7. The order of the rows in my sheet of beds doesn't change the answer.
-8. No beds are called the same ash unless pins or scores from the threshold up connect them.
+8. No beds are called the same ash unless they're connected by pins, or by scores from the threshold
+   up that rest on enough oxides.
 9. A column that isn't used never changes a score or a match.
 
 ## Other rules
@@ -35,6 +33,7 @@
 - A height has at most three decimals, and is refused rather than rounded.
 - An oxide's amount is blank or a number from 0 up, so "n.d." and "<0.01" are refused.
 - An oxide whose column is blank throughout is on neither the "Oxides" line nor the "Not used" line.
+  So it doesn't raise the number of oxides needed.
 - `--oxides` drops the spaces around its names, and a repeat is harmless. A blank name, or gully, bed
   or height, is a wrong option.
 - No two columns may have exactly the same heading, even if they aren't used.
@@ -44,8 +43,8 @@
   columns in the sheets of pins and fossils.
 - A pin that names an unknown bed is a mistake in the sheet. A pin between two beds of one gully is a
   conflict. A pin that repeats a kept one is kept too.
-- Two beds with no oxide to compare count neither for nor against a group, so only a pin can match a
-  bed that has no analysis.
+- Two beds that the old module gives no score count neither for nor against a group. Only a pin can
+  match a bed that has fewer oxides than are needed.
 - A group may hold a pair that scores below the threshold, if its other pairs outweigh that.
 - A fossil at a bed's own height is reported as within it, and bracketed by the beds on either side.
 - A fossil in a gully with no logged beds is listed with a remark, and isn't an error.

@@ -66,6 +66,12 @@ for a wrong option or an unreadable file, 3 if output was lost, and 4 if the old
 
 ## How beds are matched
 
+A pair's score counts only if at least three oxides were measured in both beds, and zero is a
+measurement. If the "Oxides" line names fewer than three, all of them are needed. A pair with too few
+counts neither for nor against a group, and not for "Lowest score", but pins can still match it. The
+old module links such beds as it would any others. If they end up apart, the link is rejected for its
+lack of oxides, ahead of any other reason.
+
 Each two beds in a group gain their score less the threshold, so an unlike pair counts against it.
 The search settles the pins, and joins the most alike beds that contradict nothing. Then it removes
 and refits each gully in turn, splits any group that nothing holds together, and merges alike groups,
@@ -93,12 +99,15 @@ read, and stop at the values that are handed on to be printed.
 - **Pins.** The pins listed as conflicting are exactly those that the final alignment doesn't keep,
   so the two counts are right. A pin is listed only if no alignment at all could keep it together with
   the pins kept before it.
+- **Enough oxides.** Of the scores that Python gives, exactly those that rest on enough oxides are
+  kept. "Score" below means one of those.
 - **Old links.** The rejected links are exactly the old links whose beds end up in different groups,
   so those two counts are right too.
 - **Reasons.** A chain such as "X is below Y = Z" leads from one end of its pin or link to the other.
   Each "is below" is true within one gully, and each "=" is true of the final alignment. A link is
   rejected for a low score only if the gullies don't order its two groups. The pair that's named then
-  has a bed from each, and its score is below the threshold.
+  has a bed from each, and its score is below the threshold. A link is rejected for too few oxides
+  exactly when its beds are apart and have too few, and both numbers in that reason are right.
 - **Matches.** Any two beds in a group are connected, within that group, by a chain of kept pins and
   scores from the threshold up. Other pairs in the group may score lower, or have no score.
 - **Alike groups.** If two groups have a score between them, and none below the threshold, they're
@@ -111,9 +120,9 @@ read, and stop at the values that are handed on to be printed.
 ## What's only tested
 
 - Reading the sheets, passing each score and link from Python to the right pair of beds, and wording
-  the report. Generated surveys of up to 40 beds, with missing and tied scores, go through the whole
-  command, and a separate reader checks the groups, columns, counts, reasons and fossils that it
-  prints. The groups, counts and reasons are also checked on a site of 2,000 beds.
+  the report. Generated surveys of up to 40 beds, with patchy analyses and missing and tied scores,
+  go through the whole command, and a separate reader checks the groups, columns, counts, reasons and
+  fossils that it prints. The groups, counts and reasons are also checked on a site of 2,000 beds.
 - That a column which isn't used changes nothing but the "Not used" line, and never reaches Python.
 - That the "=" in a pin's conflict comes from earlier pins, and not from chemistry.
 - That the order of the beds' rows doesn't change the printed report.

@@ -2,7 +2,7 @@
 import ./alignment { Alignment }
 import ./old_links { Rejection }
 import ./pins { Conflict, are_settled, keeps_as_many, settle, stay_settled }
-import ./scores { OldResults }
+import ./scores { OldResults, ScoredLink }
 import ./search { keeps_alike_pairs }
 import ./site { Link, Site }
 
@@ -40,20 +40,20 @@ pub fn correlate(site: Frozen<Site>, pins: [Link], take old_results: OldResults)
   claim result.pins.size - result.conflicts.size
     == pins.count(pin => result.alignment.matches(pin.a, pin.b))
 
-  // The rejected links are exactly the old links that it doesn't keep.
-  claim result.rejections.map(rejection => rejection.link)
-    == (old old_results.links).filter(link => {
-      result.alignment.group_of[link.a] != result.alignment.group_of[link.b]
+  // The rejected links are exactly the old links that it doesn't keep, each with its own score.
+  claim result.rejections.map(each => ScoredLink { link: each.link, score: each.score })
+    == (old old_results.links).filter(each => {
+      result.alignment.group_of[each.link.a] != result.alignment.group_of[each.link.b]
     })
 
   claim every rejection in result.rejections {
-    rejection.is_true_of(result.alignment, old old_results.scores)
+    rejection.reason.is_true_of(rejection.link, result.alignment, old old_results.scores)
   }
 
   // The report counts the kept links by subtracting, and prints the old module's own scores.
   claim identical(result.old_results, old old_results)
   claim result.old_results.links.size - result.rejections.size
-    == result.old_results.links.count(link => result.alignment.matches(link.a, link.b))
+    == result.old_results.links.count(each => result.alignment.matches(each.link.a, each.link.b))
 
   pinned = settle(site, pins)
   alignment = search.align(pinned.alignment, old_results.scores)

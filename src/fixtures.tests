@@ -1,6 +1,6 @@
 // Small sites for the tests. Gullies are named A, B, C…, and "B2" is the second bed up in B.
 import random { Rng }
-import ./scores { Score, Scores }
+import ./scores { Score, ScoredLink, Scores }
 import ./site { Bed, BedId, Height, Link, Site }
 
 pub fn site_with(bed_counts: [Int]) -> Frozen<Site> {
@@ -113,6 +113,12 @@ pub fn scores_for(site: Site, listed: [(Str, Int)]) -> Scores {
   scores_by(site, link => {
     (_, percent) = listed.first_where(((text, _)) => links_in(site, text).has(link)) else return 50
     percent
+  })
+}
+
+pub fn with_scores(links: [Link], scores: Scores) -> List<ScoredLink> {
+  links.map(link => {
+    ScoredLink { link, score: scores.between(link.a, link.b) else panic("a link has a score") }
   })
 }
 

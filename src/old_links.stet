@@ -1,41 +1,61 @@
 // Finds the old module's links that the alignment rejects, and says why.
 import ./alignment { Alignment }
 import ./contradiction { Climb }
-import ./scores { ScoredLink, Scores }
+import ./coverage { Coverage, Shortfall }
+import ./scores { Score, ScoredLink, Scores }
 import ./search { is_finished }
 import ./site { Link }
 
 pub type Reason =
+  | too_few_oxides(Shortfall)
   | contradicts(Climb)
   | unlike(weakest: ScoredLink)  // The two beds are alike, but their groups aren't.
 
-pub data Rejection { link: Link, reason: Reason }
+pub data Rejection { link: Link, score: Score, reason: Reason }
 
-pub spec fn Rejection.is_true_of(self, alignment: Alignment, scores: Scores) -> Bool {
-  match @reason {
-    :contradicts(climb) => climb.refutes(@link, alignment)
-    :unlike(weakest) => alignment.matches(@link.a, weakest.link.a)
-      and alignment.matches(@link.b, weakest.link.b)
+pub spec fn Reason.is_true_of(self, link: Link, alignment: Alignment, scores: Scores) -> Bool {
+  // Having too few oxides comes ahead of any other reason.
+  has_enough = alignment.site.has_enough_oxides(link.a, link.b)
+  match self {
+    :too_few_oxides(shortfall) => shortfall.is_true_of(alignment.site, link.a, link.b)
+    :contradicts(climb) => has_enough and climb.refutes(link, alignment)
+    :unlike(weakest) => has_enough
+      and alignment.matches(link.a, weakest.link.a)
+      and alignment.matches(link.b, weakest.link.b)
       and scores.score_of(weakest.link.a, weakest.link.b) == weakest.score
       and weakest.score < scores.threshold
-      and alignment.are_unordered(alignment.group_of[@link.a], alignment.group_of[@link.b])
+      and alignment.are_unordered(alignment.group_of[link.a], alignment.group_of[link.b])
   }
 }
 
-pub fn rejected(alignment: Alignment, scores: Scores, links: [Link]) -> List<Rejection> {
+pub fn rejected(alignment: Alignment, scores: Scores, links: [ScoredLink]) -> List<Rejection> {
   proved require is_finished(alignment, scores)
-  claim every rejection in result { rejection.is_true_of(alignment, scores) }
-  claim result.map(rejection => rejection.link)
-    == links.filter(link => { alignment.group_of[link.a] != alignment.group_of[link.b] })
+  claim every rejection in result {
+    rejection.reason.is_true_of(rejection.link, alignment, scores)
+  }
 
-  broken = links.filter(link => not alignment.keeps(link))
-  broken.map(link => Rejection { link, reason: reason_against(alignment, scores, link) })
+  claim result.map(rejection => ScoredLink { link: rejection.link, score: rejection.score })
+    == links.filter(each => {
+      alignment.group_of[each.link.a] != alignment.group_of[each.link.b]
+    })
+
+  coverage = Coverage.of(alignment.site)
+  broken = links.filter(each => not alignment.keeps(each.link))
+  broken.map(each => {
+    Rejection {
+      link: each.link,
+      score: each.score,
+      reason: reason_against(alignment, scores, coverage, each.link),
+    }
+  })
 }
 
-fn reason_against(alignment: Alignment, scores: Scores, link: Link) -> Reason {
+fn reason_against(alignment: Alignment, scores: Scores, coverage: Coverage, link: Link) -> Reason {
   proved require is_finished(alignment, scores), not alignment.matches(link.a, link.b)
-  claim Rejection { link, reason: result }.is_true_of(alignment, scores)
+  proved require coverage.is_of(alignment.site)
+  claim result.is_true_of(link, alignment, scores)
 
+  if coverage.shortfall(link.a, link.b) is some(shortfall) { return :too_few_oxides(shortfall) }
   if contradiction.find(alignment, link) is some(climb) { return :contradicts(climb) }
 
   (one, other) = (alignment.matched_with(link.a), alignment.matched_with(link.b))
@@ -44,5 +64,5 @@ fn reason_against(alignment: Alignment, scores: Scores, link: Link) -> Reason {
   prove not scores.are_all_alike(one, other) or not scores.are_all_alike(other, one)
   prove not scores.are_all_alike(one, other)
   weakest = scores.weakest(one, other)
-  :unlike(weakest else panic("an old link has a score"))
+  :unlike(weakest else panic("an old link with enough oxides has a score"))
 }

@@ -1,13 +1,15 @@
 import random
-import ./fixtures { has_contradiction, links_in, scores_by, scores_for, site_with, with_link }
+import ./fixtures {
+  has_contradiction, links_in, scores_by, scores_for, site_with, with_link, with_scores,
+}
 
 test "a chain of alike beds isn't followed to an unlike one" {
   site = site_with([1, 1, 1])
   scores = scores_for(site, [("A1=B1", 95), ("B1=C1", 91), ("A1=C1", 86)])
   found = search.align(Alignment.unmatched(site), scores)
   weakest = ScoredLink { link: Link { a: 0, b: 2 }, score: 0.86 }
-  expect rejected(found, scores, links_in(site, "A1=B1 B1=C1"))
-    == [Rejection { link: Link { a: 1, b: 2 }, reason: :unlike(weakest) }]
+  expect rejected(found, scores, with_scores(links_in(site, "A1=B1 B1=C1"), scores))
+    == [Rejection { link: Link { a: 1, b: 2 }, score: 0.91, reason: :unlike(weakest) }]
 }
 
 test "the reason for each rejection is true" (seed: u32) {
@@ -20,7 +22,7 @@ test "the reason for each rejection is true" (seed: u32) {
   })
 
   found = search.align(Alignment.unmatched(site), scores)
-  for rejection in rejected(found, scores, links) {
+  for rejection in rejected(found, scores, with_scores(links, scores)) {
     joined = with_link(found.group_of, rejection.link)
     expect (rejection.reason is :contradicts(_)) == has_contradiction(site, joined)
     if rejection.reason is :unlike(weakest) {

@@ -72,9 +72,8 @@ fn old_links_section(found: Correlation) -> Text {
   kept = found.old_results.links.size - found.rejections.size
   var text = line("Old links: {kept} kept, {found.rejections.size} rejected")
   for rejection in found.rejections {
-    link = rejection.link
-    score = found.old_results.scores.between(link.a, link.b)
-    text += line("  {link_text(found.alignment.site, link)} (score {score_text(score)})")
+    link = link_text(found.alignment.site, rejection.link)
+    text += line("  {link} (score {score_text(rejection.score)})")
     text += line("    rejected because {reason_text(found.alignment.site, rejection.reason)}")
   }
 
@@ -106,6 +105,8 @@ fn fossils_section(alignment: Alignment, fossils: [Fossil]) -> Text {
 
 fn reason_text(site: Site, reason: Reason) -> Text {
   match reason {
+    :too_few_oxides(oxides) =>
+      "its beds share only {oxides.shared} of the {oxides.needed} oxides needed"
     :contradicts(climb) => climb_text(site, climb)
     :unlike(weakest) => {
       implied = link_text(site, weakest.link)

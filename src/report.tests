@@ -1,6 +1,6 @@
 import random
 import ./correlation { correlate }
-import ./fixtures { links_in, scores_for, site_with }
+import ./fixtures { links_in, scores_for, site_with, with_scores }
 import ./scores { OldResults, ask_old_module }
 import ./sheets
 
@@ -8,7 +8,8 @@ fn report_on(bed_counts: [Int], listed: [(Str, Int)], pins: Str, fossils: [Fossi
   site = site_with(bed_counts)
   links =
     listed.filter(((_, percent)) => percent >= 90).flat_map(((text, _)) => links_in(site, text))
-  old_results = OldResults { scores: scores_for(site, listed), links }
+  scores = scores_for(site, listed)
+  old_results = OldResults { scores, links: with_scores(links, scores) }
   write(correlate(site, links_in(site, pins), old_results), fossils, [])
 }
 
@@ -63,15 +64,15 @@ test "a fossil in a gully with no ash is still listed" {
 // E is all that relates A and B to C and D, and it ends up with the last three.
 test "beds with no oxide in common aren't left matched once the bed between them has moved" {
   report = report_on_sheet("""
-    gully,bed,height,FeO,CaO,TiO2
-    A,x,1,10,,
-    B,x,1,10,,
-    C,x,1,,10,
-    D,x,1,,10,
-    E,x,1,9.4,9.21,1
-    F,x,1,8.5,8.35,1
-    G,x,1,8.5,8.35,1
-    H,x,1,8.5,8.35,1
+    gully,bed,height,FeO,MnO,MgO,CaO,Na2O,K2O,TiO2,Cl,F
+    A,x,1,10,10,10,,,,,,
+    B,x,1,10,10,10,,,,,,
+    C,x,1,,,,10,10,10,,,
+    D,x,1,,,,10,10,10,,,
+    E,x,1,9.4,9.4,9.4,9.21,9.21,9.21,1,1,1
+    F,x,1,8.5,8.5,8.5,8.35,8.35,8.35,1,1,1
+    G,x,1,8.5,8.5,8.5,8.35,8.35,8.35,1,1,1
+    H,x,1,8.5,8.5,8.5,8.35,8.35,8.35,1,1,1
     """)
   for group in ["A/x = B/x", "C/x = D/x", "E/x = F/x = G/x = H/x"] {
     expect report.contains("  {group}\n")

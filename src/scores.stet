@@ -1,5 +1,6 @@
 // What the old module says of a site, and what each match is worth to the new alignment.
 import tasks
+import ./coverage { Coverage }
 import ./old_module { Comparison, OldModule }
 import ./site { BedId, Link, Site }
 
@@ -12,7 +13,10 @@ pub data Scores {
   threshold: Score,
 }
 
-pub data OldResults { scores: Scores, links: List<Link> }
+pub data ScoredLink { link: Link, score: Score }
+
+// `scores` has only those that count, so each link carries the old module's score for it.
+pub data OldResults { scores: Scores, links: List<ScoredLink> }
 
 // The old module's answer doesn't fit the question.
 pub data WrongAnswer {}
@@ -22,7 +26,7 @@ pub fn ask_old_module(site: Site, threshold: Score) -> OldResults {
 
   analyses = site.beds.map(bed => bed.analysis)
   gullies = site.gullies()
-  var rows = List.filled(site.beds.size, List<Score?>()), links = List<Link>()
+  var rows = List.filled(site.beds.size, List<Score?>()), links = List<ScoredLink>()
   for at, one in gullies {
     for other in gullies[at + 1..] {
       first = analyses[one.first..one.end]
@@ -37,19 +41,54 @@ pub fn ask_old_module(site: Site, threshold: Score) -> OldResults {
       }
 
       for (row, column) in answer.links {
-        links.push(Link { a: one.first + row, b: other.first + column })
+        score = checked_score(answer.scores[row][column]) else fail WrongAnswer {}
+        links.push(ScoredLink { link: Link { a: one.first + row, b: other.first + column }, score })
       }
     }
   }
 
-  OldResults { scores: Scores { rows, threshold }, links }
+  var scores = Scores { rows, threshold }
+  scores.drop_thin(site)
+  OldResults { scores, links }
+}
+
+// Leaves each pair that has too few oxides in common with no score.
+fn Scores.drop_thin(edit self, site: Site) {
+  claim every a in 0..site.beds.size {
+    every b in 0..site.beds.size {
+      @score_of(a, b) == if site.has_enough_oxides(a, b) { (old self).score_of(a, b) } else { none }
+    }
+  }
+
+  coverage = Coverage.of(site)
+  for b, edit row in @rows {
+    invariant every done in 0..b { is_counted_row(@rows[done], (old @rows)[done], site, done) }
+
+    drop_thin_in_row(edit row, b, coverage)
+  }
+}
+
+fn drop_thin_in_row(edit row: List<Score?>, b: BedId, coverage: Coverage) {
+  claim every site: Site {
+    if coverage.is_of(site) { is_counted_row(row, old row, site, b) }
+  }
+
+  for a, edit score in row {
+    if coverage.shortfall(a, b) is not none { score = none }
+  }
+}
+
+// Of the scores that were given for bed `b`, the row has exactly those that rest on enough oxides.
+spec fn is_counted_row(row: [Score?], given: [Score?], site: Site, b: BedId) -> Bool {
+  row.size == given.size and every a, score in row {
+    score == if site.has_enough_oxides(a, b) { given[a] } else { none }
+  }
 }
 
 fn has_shape(answer: Comparison, row_count: Size, column_count: Size) -> Bool {
   answer.scores.size == row_count
     and answer.scores.all(row => row.size == column_count)
     and answer.links.all(((row, column)) => row < row_count and column < column_count)
-    and answer.links.all(((row, column)) => answer.scores[row][column] is not none)
 }
 
 fn checked_score(score: F64?) -> Score? {
@@ -58,7 +97,7 @@ fn checked_score(score: F64?) -> Score? {
   checked
 }
 
-// Returns none for beds of one gully, and for beds with no oxide to compare.
+// Returns none for beds of one gully, and for beds with too few oxides to compare.
 pub fn Scores.between(self, a: BedId, b: BedId) -> Score? {
   claim result == @score_of(a, b)
 
@@ -77,8 +116,6 @@ pub spec fn Scores.rest_on_enough_oxides(self, site: Site) -> Bool {
     }
   }
 }
-
-pub data ScoredLink { link: Link, score: Score }
 
 // The least alike pair that has a bed from each list, or none if no pair has a score.
 pub fn Scores.weakest(self, one: [BedId], other: [BedId]) -> ScoredLink? {

@@ -10,10 +10,19 @@ fn score_of(one: [(Text, F64)], other: [(Text, F64)]) -> Score? {
 
 test "a score is the mean ratio of the oxides that both beds have" {
   expect score_of([("Fe", 1.0), ("Ca", 4.0)], [("Fe", 2.0), ("Ca", 3.0)]) == 0.625
-  expect score_of([("Fe", 1.0), ("Ca", 4.0)], [("Ca", 3.0)]) == 0.75
+  three: List<(Text, F64)> = [("Ca", 4.0), ("Mg", 4.0), ("Mn", 4.0)]
+  expect score_of([("Fe", 1.0)] + three, [("Ca", 3.0), ("Mg", 3.0), ("Mn", 3.0)]) == 0.75
   expect score_of([("Fe", 0.0), ("Ca", 4.0)], [("Fe", 0.0), ("Ca", 3.0)]) == 0.75
   expect score_of([("Fe", 0.0), ("Ca", 4.0)], [("Fe", 1.0), ("Ca", 4.0)]) == 0.5
   expect score_of([("Fe", 1.0)], [("Ca", 1.0)]) is none
+  expect score_of([("Fe", 0.0)], [("Fe", 0.0)]) is none
+}
+
+test "a score with too few oxides doesn't count, but its link keeps it" {
+  site = Site.of([bed("A", 1, [("Fe", 1.0), ("Ca", 4.0)]), bed("B", 1, [("Ca", 3.0)])])
+  results = ask_old_module(site, 0.7)
+  expect results.scores.between(0, 1) is none
+  expect results.links == [ScoredLink { link: Link { a: 0, b: 1 }, score: 0.75 }]
 }
 
 test "each score and link reaches the right pair of beds" {
@@ -27,7 +36,7 @@ test "each score and link reaches the right pair of beds" {
   ])
   iron = [1.0, 2.0, 2.1, 7.0, 2.2, 1.05]
   results = ask_old_module(site, 0.9)
-  expect results.links.map(link => (link.a, link.b)) == [(1, 2), (0, 5), (1, 4), (2, 4)]
+  expect results.links.map(each => (each.link.a, each.link.b)) == [(1, 2), (0, 5), (1, 4), (2, 4)]
   for a, one in site.beds {
     for b, other in site.beds {
       if one.gully == other.gully {

@@ -80,12 +80,15 @@ pub fn Site.oxides(self) -> List<Text> {
   Set.of(@beds.flat_map(bed => bed.analysis.keys())).keys().sorted()
 }
 
+// How many oxides were measured in both beds.
+pub spec fn Site.oxides_shared(self, a: BedId, b: BedId) -> Int {
+  if a >= @beds.size or b >= @beds.size { return 0 }
+  @oxides().count(oxide => @beds[a].analysis.has(oxide) and @beds[b].analysis.has(oxide))
+}
+
 // Three oxides were measured in both beds, or else all of the site's were.
 pub spec fn Site.has_enough_oxides(self, a: BedId, b: BedId) -> Bool {
-  a < @beds.size and b < @beds.size and {
-    shared = @oxides().count(oxide => @beds[a].analysis.has(oxide) and @beds[b].analysis.has(oxide))
-    shared >= 3 or shared == @oxides().size
-  }
+  @oxides_shared(a, b) >= 3 or @oxides_shared(a, b) == @oxides().size
 }
 
 // Both beds are in one gully, and the first was logged at a lower height.
