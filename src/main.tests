@@ -264,6 +264,24 @@ test "an oxide that was measured in no bed isn't needed" {
   expect report.contains("\nOxides: FeO, MgO\n\n") and report.contains("0.950         A/x = B/y\n")
 }
 
+test "a score that rounds up to the threshold is said to be just under it" {
+  expect report_on_beds("gully,bed,height,SiO2\nAloe,x,1,75\nBaobab,y,1,74.97\nCroton,z,1,68.98\n")
+    == """
+      3 beds in 3 gullies, matched at a threshold of 0.92
+      Oxides: SiO2
+
+      Shared bed order, from the top down
+        Group  Lies above  Lowest score  Beds
+        G2     -           -             Croton/z
+        G1     -           1.000         Aloe/x = Baobab/y
+
+      Old links: 1 kept, 1 rejected
+        Baobab/y = Croton/z (score 0.920)
+          rejected because it implies Aloe/x = Croton/z, which scores just under 0.92
+
+      """
+}
+
 test "a sheet may have no beds" {
   Env.arguments = ["no-beds"]
   expect main() == 0 and Stdout.out.starts_with("0 beds in 0 gullies")
