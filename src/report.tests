@@ -1,7 +1,7 @@
 import random
 import ./correlation { correlate }
 import ./fixtures { links_in, scores_for, site_with, with_scores }
-import ./scores { OldResults, ask_old_module }
+import ./scores { OldResults, Scores, ask_old_module }
 import ./sheets
 
 fn report_on(bed_counts: [Int], listed: [(Str, Int)], pins: Str, fossils: [Fossil] = []) -> Text {
@@ -50,6 +50,28 @@ test "a conflict is traced from one end of the pin to the other" {
 test "a link between unlike groups names their least alike beds" {
   expect report_on([1, 1, 1], [("A1=B1", 95), ("B1=C1", 91), ("A1=C1", 86)], "")
     .ends_with("rejected because it implies A/1 = C/1, which scores only 0.860\n")
+}
+
+fn from_millionths(count: Int) -> Score { Score(F64(count) / 1_000_000.0) }
+
+// The threshold has from one to six decimals, and the score is up to 0.002 below it.
+test "a score that's called too low reads as below the threshold" (seed: u32) {
+  var rng = random.new(seed)
+  step = Int(10).pow(rng.below(6))
+  limit = step * (1 + rng.below(1_000_000 / step))
+  (threshold, low) =
+    (from_millionths(limit), from_millionths(limit - 1 - rng.below(min(limit, 2000))))
+  scores = Scores { rows: [[], [low]], threshold }
+  old_results = OldResults { scores, links: with_scores([Link { a: 0, b: 1 }], scores) }
+  report = write(correlate(site_with([1, 1]), [], old_results), [], [])
+
+  rounded = low.to_fixed(3)
+  expect report.contains("threshold of {threshold}\n") and report.contains("(score {rounded})\n")
+  if rounded.replace(".", "").to_int() is some(thousandths) and thousandths * 1000 < limit {
+    expect report.ends_with(", which scores only {rounded}\n")
+  } else {
+    expect report.ends_with(", which scores just under {threshold}\n")
+  }
 }
 
 test "a group isn't said to lie above one that no gully relates it to" {
