@@ -11,8 +11,6 @@
   can match Aloe's own. Only the count of gullies shows it.
 - **May a name hold a slash?** For now it may, so gully "A/b" bed "x" prints just as gully "A" bed
   "b/x" does. The alternative is to refuse such a pair.
-- **Are three decimals enough for a score?** One just below the threshold can look equal to it, as in
-  "rejected because it implies C/z = B/y, which scores only 0.920".
 
 ## Rules that must always hold
 1. A matched group holds at most one bed from each gully.
@@ -46,6 +44,8 @@
 - Two beds that the old module gives no score count neither for nor against a group. Only a pin can
   match a bed that has fewer oxides than are needed.
 - A group may hold a pair that scores below the threshold, if its other pairs outweigh that.
+- Scores print with three decimals. Where a reason's low score wouldn't then read as below the
+  threshold, it says "which scores just under 0.92", with the threshold as the first line gives it.
 - A fossil at a bed's own height is reported as within it, and bracketed by the beds on either side.
 - A fossil in a gully with no logged beds is listed with a remark, and isn't an error.
 - Ties are broken by gully name and height, so renaming a gully can change a close result.

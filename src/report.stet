@@ -74,7 +74,7 @@ fn old_links_section(found: Correlation) -> Text {
   for rejection in found.rejections {
     link = link_text(found.alignment.site, rejection.link)
     text += line("  {link} (score {score_text(rejection.score)})")
-    text += line("    rejected because {reason_text(found.alignment.site, rejection.reason)}")
+    text += line("    rejected because {reason_text(found, rejection.reason)}")
   }
 
   text
@@ -103,16 +103,25 @@ fn fossils_section(alignment: Alignment, fossils: [Fossil]) -> Text {
   line("Fossils") + indented_table(rows)
 }
 
-fn reason_text(site: Site, reason: Reason) -> Text {
+fn reason_text(found: Correlation, reason: Reason) -> Text {
+  site = found.alignment.site
   match reason {
     :too_few_oxides(oxides) =>
       "its beds share only {oxides.shared} of the {oxides.needed} oxides needed"
     :contradicts(climb) => climb_text(site, climb)
     :unlike(weakest) => {
       implied = link_text(site, weakest.link)
-      "it implies {implied}, which scores only {score_text(weakest.score)}"
+      score = low_score_text(weakest.score, found.old_results.scores.threshold)
+      "it implies {implied}, which scores {score}"
     }
   }
+}
+
+// Rounding can lift a score that's below the threshold up to it, or past it.
+fn low_score_text(score: Score, threshold: Score) -> Text {
+  printed = score_text(score)
+  rounded = printed.to_float() else panic("a score prints as a number")
+  if rounded < threshold { "only {printed}" } else { "just under {threshold}" }
 }
 
 // Writes a climb as in "A/1 is below A/2 = B/1".

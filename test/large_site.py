@@ -75,11 +75,12 @@ def check_reasons(report, analyses, level):
     reasons = re.findall(r"^  (\S+) = (\S+).*\n    \w+ because (.*)", report, re.M)
     assert len(reasons) == report.count(" because ") > 0
     for a, b, reason in reasons:
-        if unlike := re.fullmatch(r"it implies (\S+) = (\S+), which scores only (\S+)", reason):
+        if unlike := re.fullmatch(r"it implies (\S+) = (\S+), which scores (.*)", reason):
             one, other, printed = unlike.groups()
             score = ashmatch.similarity(analyses[one], analyses[other])
             assert (level[one], level[other]) == (level[a], level[b])
-            assert score < THRESHOLD and printed == f"{score:.3f}"
+            assert score < THRESHOLD
+            assert printed == (f"only {score:.3f}" if round(score, 3) < THRESHOLD else f"just under {THRESHOLD}")
         else:
             check_climb(reason, {a, b}, level)
 
