@@ -293,6 +293,13 @@ test "a mistake in a sheet exits with 1, and prints no report" {
   expect Log.lines == ["ashlink: pins: line 2: there's no bed A/x"]
 }
 
+test "two beds that would print alike are a mistake in the sheet" {
+  Fs.files["beds"] = copy "gully,bed,height,SiO2\nA/b,x,1,75\nA,b/x,1,74.97\n".bytes
+  Env.arguments = ["beds"]
+  expect main() == 1 and Stdout.out.is_empty()
+  expect Log.lines == ["ashlink: beds: beds in the gullies A/b and A would both print as A/b/x"]
+}
+
 test "a missing file exits with 2" {
   Env.arguments = ["beds", "--fossils", "lost"]
   expect main() == 2 and Log.lines == [`ashlink: "lost": no such file or folder`]
