@@ -24,6 +24,8 @@ pub type Site { pub readonly beds: List<Bed> }
   claim every j in 0..@beds.size {
     every i in 0..j { comes_before(@beds[i], @beds[j]) }
   }
+  // A label names one bed.
+  claim @beds.all_distinct(bed => bed.label())
 
 spec fn comes_before(a: Bed, b: Bed) -> Bool {
   a.gully < b.gully or (a.gully == b.gully and a.height < b.height)

@@ -14,4 +14,14 @@ test "a gully can't have two beds with one name, or at one height" {
   expect Site.of([bed("A", "x", 1), bed("B", "x", 1), bed("A", "y", 1)]) fails :same_height(_, _)
 }
 
+test "beds are refused for their slashes only if their labels are the same" {
+  names: List<Text> = ["a", "/", "a/", "/a", "a/a", "//"]
+  (one, other) = (bed(each(names), each(names), 1), bed(each(names), each(names), 2))
+  if "{one.gully}/{one.name}" == "{other.gully}/{other.name}" {
+    expect Site.of([one, bed("b", "a", 1), other]) fails _
+  } else {
+    expect Site.of([one, bed("b", "a", 1), other]).beds.size == 3
+  }
+}
+
 expect Site.of([]).gullies().is_empty()
