@@ -9,8 +9,6 @@
 - **Which of two conflicting pins should give way?** For now, the later one in the sheet.
 - **Is there a list of the camp's gullies?** Without one, "Aleo" for "Aloe" is a new gully, whose beds
   can match Aloe's own. Only the count of gullies shows it.
-- **May a name hold a slash?** For now it may, so gully "A/b" bed "x" prints just as gully "A" bed
-  "b/x" does. The alternative is to refuse such a pair.
 
 ## Rules that must always hold
 1. A matched group holds at most one bed from each gully.
@@ -37,6 +35,8 @@
 - No two columns may have exactly the same heading, even if they aren't used.
 - Names are matched exactly, apart from spaces at their ends. Gully names that differ only in case,
   spacing or characters that don't show are refused.
+- A name may hold a slash, but a sheet is refused if two beds would then have one label, as gully
+  "A/b" with bed "x" and gully "A" with bed "b/x" would.
 - The required headings may be in any case and order. Blank rows are skipped, and so are extra named
   columns in the sheets of pins and fossils.
 - A pin that names an unknown bed is a mistake in the sheet. A pin between two beds of one gully is a

@@ -93,6 +93,7 @@ read, and stop at the values that are handed on to be printed.
 - **The order.** Every logged bed is in exactly one group, a group holds at most one bed from each
   gully, and a bed that's lower in a gully is lower in the shared order. The same beds make the same
   site to search, in whatever order they were logged.
+- **Labels.** No two beds have the same gully/bed label.
 - **The search never proposes a loop,** when it keeps a pin, merges or splits groups or refits a gully,
   even if a refit reaches its limit of 64 partial fits. That the graph library then agrees that there's
   no loop is only tested. If it didn't, the program would stop without a report.

@@ -50,6 +50,8 @@ pub fn read_beds(text: Str, chosen: ChosenOxides? = none) -> LoggedBeds {
   site = Site.of(beds) catch e {
     message = match e {
       :same_name(bed) => "{bed.label()} is listed twice"
+      :same_label(a, b) =>
+        "beds in the gullies {a.gully} and {b.gully} would both print as {a.label()}"
       :same_height(a, b) => "{a.label()} and {b.label()} are at the same height"
     }
 

@@ -25,24 +25,35 @@ pub type Site { pub readonly beds: List<Bed> }
     every i in 0..j { comes_before(@beds[i], @beds[j]) }
   }
   // A label names one bed.
-  claim @beds.all_distinct(bed => bed.label())
+  claim @beds.all_distinct(bed => label_of(bed))
 
 spec fn comes_before(a: Bed, b: Bed) -> Bool {
   a.gully < b.gully or (a.gully == b.gully and a.height < b.height)
 }
 
-pub type Ambiguity = same_name(Bed) | same_height(Bed, Bed)
+spec fn label_of(bed: Bed) -> [u8] { bed.gully.bytes + ['/'] + bed.name.bytes }
+
+pub type Ambiguity = same_name(Bed) | same_label(Bed, Bed) | same_height(Bed, Bed)
 
 pub fn Site.of(logged: [Bed]) -> Site {
   // No bed is lost, repeated or changed.
   claim if succeeds { is_permutation(result.beds, logged) }
 
-  var names = Set<(Text, Text)>()
-  for bed in logged {
-    if not names.add((bed.gully, bed.name)) { fail Ambiguity.same_name(bed) }
+  var by_label = Map<Text, Size>()
+  for at, bed in logged {
+    invariant every done in logged[..at] { by_label.has(done.label()) }
+    invariant logged[..at].all_distinct(each => label_of(each))
+
+    if by_label.get(bed.label()) is some(earlier) {
+      if logged[earlier].gully == bed.gully { fail Ambiguity.same_name(bed) }
+      fail Ambiguity.same_label(logged[earlier], bed)
+    }
+
+    by_label[bed.label()] = at
   }
 
   beds = logged.sorted_by(bed => (bed.gully[..], bed.height))
+  proof permutation_distinct(beds, logged, bed => label_of(bed))
   for i in 1..beds.size {
     if beds[i - 1].gully == beds[i].gully and beds[i - 1].height == beds[i].height {
       fail Ambiguity.same_height(beds[i - 1], beds[i])
@@ -60,7 +71,11 @@ pub proof fn order_is_ignored(one: Site, other: Site) {
   permutation_sorted(one.beds, other.beds, (a, b) => comes_before(a, b))
 }
 
-pub fn Bed.label(self) -> Text { "{@gully}/{@name}" }
+pub fn Bed.label(self) -> Text {
+  claim result.bytes == label_of(self)
+
+  "{@gully}/{@name}"
+}
 
 pub fn Site.find(self, gully: Str, name: Str) -> BedId? {
   claim if result is some(found) {
