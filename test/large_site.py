@@ -40,9 +40,10 @@ def eruption_of(bed):
 
 def run(analyses, pins):
     with open("beds.csv", "w") as sheet:
-        print("gully,bed,height", *OXIDES, sep=",", file=sheet)
+        print("gully,bed,height,latitude,notes", *OXIDES, sep=",", file=sheet)
         for bed, analysis in analyses.items():
-            print(*bed.split("/"), eruption_of(bed), *analysis.values(), sep=",", file=sheet)
+            amounts = [analysis.get(oxide, "") for oxide in OXIDES]
+            print(*bed.split("/"), eruption_of(bed), 3.95, "grey", *amounts, sep=",", file=sheet)
     with open("pins.csv", "w") as sheet:
         print("gully_a,bed_a,gully_b,bed_b", file=sheet)
         for a, b in pins:
@@ -75,11 +76,14 @@ def check_reasons(report, analyses, level):
     reasons = re.findall(r"^  (\S+) = (\S+).*\n    \w+ because (.*)", report, re.M)
     assert len(reasons) == report.count(" because ") > 0
     for a, b, reason in reasons:
-        if unlike := re.fullmatch(r"it implies (\S+) = (\S+), which scores (.*)", reason):
+        shared = len(analyses[a].keys() & analyses[b].keys())
+        if shared < 3:
+            assert reason == f"its beds share only {shared} of the 3 oxides needed"
+        elif unlike := re.fullmatch(r"it implies (\S+) = (\S+), which scores (.*)", reason):
             one, other, printed = unlike.groups()
             score = ashmatch.similarity(analyses[one], analyses[other])
             assert (level[one], level[other]) == (level[a], level[b])
-            assert score < THRESHOLD
+            assert score < THRESHOLD and len(analyses[one].keys() & analyses[other].keys()) >= 3
             assert printed == (f"only {score:.3f}" if round(score, 3) < THRESHOLD else f"just under {THRESHOLD}")
         else:
             check_climb(reason, {a, b}, level)
@@ -129,6 +133,15 @@ def main():
     # Random pins fight the chemistry, and each other.
     pins = [tuple(rng.sample(list(analyses), 2)) for _ in range(200)]
     check_rules(run(analyses, pins), gullies, analyses, pins, links)
+
+    # With two in five amounts left blank, many pairs have too few oxides.
+    for analysis in analyses.values():
+        for oxide in OXIDES:
+            if rng.random() < 0.4:
+                del analysis[oxide]
+    report = run(analyses, [])
+    assert " oxides needed\n" in report
+    check_rules(report, gullies, analyses, [], list(old_links(gullies)))
 
 
 main()
