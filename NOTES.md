@@ -1,14 +1,9 @@
 # Notes
 
 ## Open questions
-- **Where is the camp's old Python module?** SPEC.md describes it, but it wasn't supplied. Until it
-  is, legacy/ashmatch.py stands in for it, with Borchardt's similarity coefficient and best-first
-  pairing. The default threshold of 0.92 goes with that score, and should be revisited with it.
-- **What do the camp's records look like?** SPEC.md gives no format, so README.md's CSV sheets are
-  ours. They take heights, so a log of depths has to be negated first.
-- **Which of two conflicting pins should give way?** For now, the later one in the sheet.
-- **Is there a list of the camp's gullies?** Without one, "Aleo" for "Aloe" is a new gully, whose beds
-  can match Aloe's own. Only the count of gullies shows it.
+- **Should bed names that differ only in characters that don't show be refused, as gully names are?**
+  For now they're allowed. So two beds of one gully can still look alike in the report, if one name has
+  a tab where the other has a line break, or has an invisible mark.
 
 ## Rules that must always hold
 1. A matched group holds at most one bed from each gully.
@@ -32,7 +27,8 @@
   So it doesn't raise the number of oxides needed.
 - `--oxides` drops the spaces around its names, and a repeat is harmless. A blank name, or gully, bed
   or height, is a wrong option.
-- No two columns may have exactly the same heading, even if they aren't used.
+- No two columns may have exactly the same heading, even if they aren't used. A row that holds only a
+  note isn't blank, so it's refused for having no gully.
 - Names are matched exactly, apart from spaces at their ends. Gully names that differ only in case,
   spacing or characters that don't show are refused.
 - A name may hold a slash, but a sheet is refused if two beds would then have one label, as gully

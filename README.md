@@ -6,7 +6,8 @@ order, the old links that it rejected, and the beds that bracket each fossil.
 
 **legacy/ashmatch.py is a stand-in,** since the camp's own module wasn't supplied. To use the real
 one, put it in that file's place and adjust the two calls in src/old_module.py. Its scores have to
-run from 0 to 1.
+run from 0 to 1. The default threshold goes with the stand-in's score, which is Borchardt's similarity
+coefficient, so revisit it too.
 
 ## Running it
 
@@ -43,7 +44,10 @@ Fossils
 ```
 
 The sheets are comma-separated UTF-8, with a row of headings. Heights are in metres, upward from any
-datum in each gully.
+datum in each gully, so negate a log of depths first.
+
+There's no list of gullies, so **a mistyped name makes a new gully.** The beds of "Aleo" can then match
+those of "Aloe". Check the count of gullies on the report's first line.
 
 | Sheet | Columns |
 |-|-|
@@ -93,15 +97,16 @@ read, and stop at the values that are handed on to be printed.
 - **The order.** Every logged bed is in exactly one group, a group holds at most one bed from each
   gully, and a bed that's lower in a gully is lower in the shared order. The same beds make the same
   site to search, in whatever order they were logged.
-- **Labels.** No two beds have the same gully/bed label.
+- **Labels.** No two beds have the same gully/bed label. Labels that differ only in characters that
+  don't show can still look alike.
 - **The search never proposes a loop,** when it keeps a pin, merges or splits groups or refits a gully,
   even if a refit reaches its limit of 64 partial fits. That the graph library then agrees that there's
   no loop is only tested. If it didn't, the program would stop without a report.
 - **Pins.** The pins listed as conflicting are exactly those that the final alignment doesn't keep,
   so the two counts are right. A pin is listed only if no alignment at all could keep it together with
   the pins kept before it.
-- **Enough oxides.** Of the scores that Python gives, exactly those that rest on enough oxides are
-  kept. "Score" below means one of those.
+- **Enough oxides.** Every score that's used rests on enough oxides, and the step that drops the others
+  changes none that does. "Score" below means one that's used.
 - **Old links.** The rejected links are exactly the old links whose beds end up in different groups,
   so those two counts are right too.
 - **Reasons.** A chain such as "X is below Y = Z" leads from one end of its pin or link to the other.
@@ -125,6 +130,7 @@ read, and stop at the values that are handed on to be printed.
   go through the whole command, and a separate reader checks the groups, columns, counts, reasons and
   fossils that it prints. The groups, counts and reasons are also checked on a site of 2,000 beds.
 - That a column which isn't used changes nothing but the "Not used" line, and never reaches Python.
+- That a score which a reason calls too low also reads as below the threshold.
 - That the "=" in a pin's conflict comes from earlier pins, and not from chemistry.
 - That the order of the beds' rows doesn't change the printed report.
 - That the search ends, and that nothing else crashes, such as an index that's out of range.
