@@ -1,9 +1,7 @@
 # Notes
 
 ## Open questions
-- **Should bed names that differ only in characters that don't show be refused, as gully names are?**
-  For now they're allowed. So two beds of one gully can still look alike in the report, if one name has
-  a tab where the other has a line break, or has an invisible mark.
+None.
 
 ## Rules that must always hold
 1. A matched group holds at most one bed from each gully.
@@ -18,6 +16,10 @@
 8. No beds are called the same ash unless they're connected by pins, or by scores from the threshold
    up that rest on enough oxides.
 9. A column that isn't used never changes a score or a match.
+10. Every age limit follows from the kept dates and the shared order, and is the tightest that does.
+    So "At least" never exceeds "At most".
+11. Every date is either kept or listed as conflicting, with a reason that's true.
+12. Dates never change a match, or anything else that the report says without them.
 
 ## Other rules
 - A bed has one height and no thickness. Two beds of a gully can't share a height or a name.
@@ -33,8 +35,9 @@
   spacing or characters that don't show are refused.
 - A name may hold a slash, but a sheet is refused if two beds would then have one label, as gully
   "A/b" with bed "x" and gully "A" with bed "b/x" would.
+- Bed names that differ only in characters that don't show are allowed, so two beds can look alike.
 - The required headings may be in any case and order. Blank rows are skipped, and so are extra named
-  columns in the sheets of pins and fossils.
+  columns in the sheets of pins, fossils and dates.
 - A pin that names an unknown bed is a mistake in the sheet. A pin between two beds of one gully is a
   conflict. A pin that repeats a kept one is kept too.
 - Two beds that the old module gives no score count neither for nor against a group. Only a pin can
@@ -45,3 +48,12 @@
 - A fossil at a bed's own height is reported as within it, and bracketed by the beds on either side.
 - A fossil in a gully with no logged beds is listed with a remark, and isn't an error.
 - Ties are broken by gully name and height, so renaming a gully can change a close result.
+- An age or an error is judged by its value, as a height is. So "1E-06" and "1.5000000" are read, and
+  "1.0000001" is refused rather than rounded. Their sum may pass 5000.
+- A sheet of dates with only its headings adds nothing to the report. A date that repeats a kept one is
+  kept too.
+- A conflict between dates on two beds of one group says "because X = Y", with the kept date's bed
+  first. On one bed it says "because they date one bed". Otherwise it gives a chain from the lower bed
+  to the upper, worded as for pins.
+- Where dates tie for a limit, the earlier in the sheet is named. Lower ends that stop at 0 tie too.
+- Ages print without trailing zeros. A fossil in a gully with no logged beds has no limits.
