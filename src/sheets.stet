@@ -1,6 +1,7 @@
-// Reads the CSV sheets of beds, pins and fossils.
+// Reads the CSV sheets of beds, pins, fossils and dates.
 import csv
 import unicode
+import ./dates { Age, Date, Measurement }
 import ./fossils { Fossil }
 import ./site { Analysis, Bed, BedId, Height, Link, Site }
 
@@ -94,6 +95,19 @@ pub fn read_fossils(text: Str, site: Site) -> List<Fossil> {
   }
 
   fossils
+}
+
+pub fn read_dates(text: Str, site: Site) -> List<Date> {
+  var dates = List<Date>()
+  for row in Sheet.read(text, ["gully", "bed", "age", "error"]).rows {
+    dates.push(Date {
+      bed: row.bed(site, "gully", "bed"),
+      age: row.measurement("age"),
+      error: row.measurement("error"),
+    })
+  }
+
+  dates
 }
 
 // If "Aloe" and "aloe" were taken for two gullies, that gully's beds could match each other.
@@ -202,6 +216,17 @@ fn Row.height(self) -> Height {
   cell = @text("height")
   Height.read(cell)
     else fail @mistake("height has to be metres, with at most 3 decimals, not \"{cell}\"")
+}
+
+fn Row.measurement(self, column: Str) -> Measurement {
+  cell = @text(column)
+  if Age.read(cell) is some(number) and Measurement.of(number) is some(measurement) {
+    return measurement
+  }
+
+  fail @mistake(
+    "{column} has to be millions of years from 0 to 5000, with at most 6 decimals, not \"{cell}\""
+  )
 }
 
 fn Row.analysis(self, oxides: [Text]) -> Analysis {

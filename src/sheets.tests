@@ -151,6 +151,38 @@ test "a fossil may be in a gully with no ash, but not in a misspelled one" {
   }
 }
 
+fn dates_in(text: Str) -> List<Date> { read_dates(text, site_in("{heading}B,x,1,2\nA,x,1,2")) }
+
+test "dates are read in order, under headings in any case and order" {
+  expect dates_in(
+    "\nError,lab,AGE,bed,gully\n0,run 7,5000,x,B\n,,\n5000,, 0.000001 ,x,B\n1E-06,,0,x,A"
+  )
+    == [
+      Date { bed: 1, age: 5000, error: 0 },
+      Date { bed: 1, age: 0.000001, error: 5000 },
+      Date { bed: 0, age: 0, error: 0.000001 },
+    ]
+}
+
+test "a date needs both numbers, and a bed that exists" {
+  (sheet, message) = each(
+    ("gully,bed,age\nA,x,1", "there's no column named error"),
+    ("gully,bed,age,error\nA,x,1,", "line 2: error is blank"),
+    ("gully,bed,age,error\nA,x,,1", "line 2: age is blank"),
+    ("gully,bed,age,error\nA,y,1,1", "line 2: there's no bed A/y"),
+  )
+  expect dates_in(sheet) fails Mistake { message }
+}
+
+test "an age or an error has to be exact, and from 0 to 5000" {
+  cell = each("-0.000001", "5000.000001", "1.0000001", "1e30", "nan", "1.5 Ma", "2%")
+  (column, cells) = each(("age", "{cell},1"), ("error", "1,{cell}"))
+  expect dates_in("gully,bed,age,error\nA,x,{cells}") fails Mistake {
+    message: "line 2: {column} has to be millions of years from 0 to 5000, "
+      + "with at most 6 decimals, not \"{cell}\"",
+  }
+}
+
 test "a damaged sheet is read or refused, without a panic" (position: u16, new_byte: u8?) {
   var input = concat([heading, "A,x,1.5,2\nA,\"y\",2.5,\nB,x,-1,0.25\n"])
   index = Int(position) % input.size
