@@ -1,4 +1,4 @@
-// ashlink BEDS [--fossils FILE] [--pins FILE] [--threshold SCORE] [--oxides NAMES]
+// ashlink BEDS [--fossils FILE] [--pins FILE] [--dates FILE] [--threshold SCORE] [--oxides NAMES]
 //
 // Reads the sheets, has the old Python module score the beds, and prints one consistent alignment.
 import cli
@@ -7,6 +7,7 @@ import io
 import system
 import tasks
 import ./correlation { correlate }
+import ./dates { Date }
 import ./fossils { Fossil }
 import ./report
 import ./scores { Score, WrongAnswer, ask_old_module }
@@ -18,6 +19,7 @@ data Options {
   beds: cli.File,  // a CSV file with gully, bed, height and a column for each oxide
   fossils: cli.File?,  // a CSV file with fossil, gully and height
   pins: cli.File?,  // a CSV file with gully_a, bed_a, gully_b and bed_b, surest first
+  dates: cli.File?,  // a CSV file with gully, bed, age and error in Ma, surest first
   threshold: Score = 0.92,  // the lowest score that suggests the same ash
   oxides: ChosenOxides?,  // the columns to match on, as in Zr,Nb,CaO, in place of the usual oxides
 }
@@ -45,13 +47,17 @@ fn read_sheet<T: Owned>(file: cli.File, parse: fn(Str) -> T fails sheets.Mistake
 fn run(options: Options) {
   logged = read_sheet(options.beds, text => sheets.read_beds(text, options.oxides))
   site = Frozen.of(take logged.site)
-  var pins = List<Link>(), fossils = List<Fossil>()
+  var pins = List<Link>(), fossils = List<Fossil>(), dates = List<Date>()
   if options.pins is some(file) {
     pins = read_sheet(file, text => sheets.read_pins(text, site))
   }
 
   if options.fossils is some(file) {
     fossils = read_sheet(file, text => sheets.read_fossils(text, site))
+  }
+
+  if options.dates is some(file) {
+    dates = read_sheet(file, text => sheets.read_dates(text, site))
   }
 
   old_results = ask_old_module(site, options.threshold) catch e {
@@ -65,7 +71,7 @@ fn run(options: Options) {
   }
 
   found = correlate(site, pins, old_results)
-  io.write_stdout(report.write(found, fossils, logged.unused_columns)) catch e {
+  io.write_stdout(report.write(found, fossils, logged.unused_columns, dates)) catch e {
     fail Failure { cause: :lost_output, message: "the report is incomplete: {e}" }
   }
 }

@@ -4,17 +4,28 @@ import unicode
 import ./alignment { Alignment, GroupId }
 import ./contradiction { Climb }
 import ./correlation { Correlation }
+import ./dates { Age, Date, Relation, Verdict, settle }
 import ./fossils { Fossil, bracket }
 import ./old_links { Reason }
 import ./scores { Score }
 import ./site { BedId, Link, Site }
 
-pub fn write(found: Correlation, fossils: [Fossil], unused_columns: [Text]) -> Text {
+pub fn write(
+  found: Correlation,
+  fossils: [Fossil],
+  unused_columns: [Text],
+  dates: [Date] = [],
+) -> Text {
   var sections: List<Text> = [summary(found, unused_columns)]
   if not found.pins.is_empty() { sections.push(pins_section(found)) }
   sections.push(order_section(found))
   sections.push(old_links_section(found))
   if not fossils.is_empty() { sections.push(fossils_section(found.alignment, fossils)) }
+  if not dates.is_empty() {
+    verdicts = settle(found.alignment, dates)
+    sections.push(dates_section(found.alignment.site, verdicts))
+  }
+
   sections.join("\n")
 }
 
@@ -103,6 +114,32 @@ fn fossils_section(alignment: Alignment, fossils: [Fossil]) -> Text {
   line("Fossils") + indented_table(rows)
 }
 
+fn dates_section(site: Site, verdicts: [Verdict]) -> Text {
+  kept = verdicts.count(verdict => verdict.conflict is none)
+  var text = line("Dates: {kept} kept, {verdicts.size - kept} conflicting")
+  for verdict in verdicts {
+    conflict = verdict.conflict else continue
+    earlier = verdicts[conflict.earlier].date
+    reason = relation_text(site, conflict.relation, Link { a: earlier.bed, b: verdict.date.bed })
+    text += line("  {date_text(site, verdict.date)}")
+    text += line("    conflicts with {date_text(site, earlier)}, because {reason}")
+  }
+
+  text
+}
+
+fn relation_text(site: Site, relation: Relation, beds: Link) -> Text {
+  match relation {
+    :one_bed => "they date one bed"
+    :one_group => link_text(site, beds)
+    :ordered(climb) => climb_text(site, climb)
+  }
+}
+
+fn date_text(site: Site, date: Date) -> Text {
+  "{site.beds[date.bed].label()} at {age_text(date.age)} ± {age_text(date.error)} Ma"
+}
+
 fn reason_text(found: Correlation, reason: Reason) -> Text {
   site = found.alignment.site
   match reason {
@@ -149,6 +186,7 @@ fn link_text(site: Site, link: Link) -> Text {
 }
 
 fn group_name(group: GroupId) -> Text { "G{group + 1}" }
+fn age_text(age: Age) -> Text { age.text().without_trailing_zeros() }
 fn score_text(score: Score?) -> Text { score?.to_fixed(3) else "-" }
 
 fn list_or_dash(items: [Text]) -> Text {
