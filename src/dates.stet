@@ -49,6 +49,10 @@ pub fn settle(alignment: Alignment, dates: [Date]) -> List<Verdict> {
   verdicts
 }
 
+pub fn kept_in(verdicts: [Verdict]) -> List<Date> {
+  verdicts.filter(verdict => verdict.conflict is none).map(verdict => verdict.date)
+}
+
 // The rocks make `lower` at least as old as `upper`, but all of its range is younger.
 fn is_too_young(lower: Date, upper: Date, alignment: Alignment, at_or_below: [BitSet]) -> Bool {
   lower.oldest() < upper.youngest()

@@ -326,6 +326,11 @@ test "a date is carried across a match, and one that the order rules out conflic
       Baobab/B2 at 2.1 ± 0.05 Ma
         conflicts with Aloe/A1 at 1.87 ± 0.02 Ma, because Aloe/A1 = Baobab/B1 is below Baobab/B2
 
+    Group ages
+      Group  At least             At most
+      G2     1.45 Ma (Baobab/B2)  1.55 Ma (Baobab/B2)
+      G1     1.85 Ma (Aloe/A1)    1.89 Ma (Aloe/A1)
+
     """
 }
 
@@ -354,6 +359,14 @@ test "dates are carried through pinned groups, and through groups with no date" 
 
     Dates: 3 kept, 0 conflicting
 
+    Group ages
+      Group  At least             At most
+      G5     1.45 Ma (Croton/C3)  1.55 Ma (Croton/C3)
+      G4     1.45 Ma (Croton/C3)  1.73 Ma (Croton/C1)
+      G3     1.67 Ma (Croton/C1)  1.73 Ma (Croton/C1)
+      G2     1.85 Ma (Baobab/B1)  1.89 Ma (Baobab/B1)
+      G1     1.85 Ma (Baobab/B1)  -
+
     """
 }
 
@@ -375,6 +388,13 @@ test "groups that the rocks don't order say nothing about each other's ages" {
   expect added_by_dates(beds, dates, fossils) == """
 
     Dates: 2 kept, 0 conflicting
+
+    Group ages
+      Group  At least            At most
+      G4     -                   -
+      G3     2.9 Ma (Baobab/B2)  3.1 Ma (Baobab/B2)
+      G2     0.9 Ma (Aloe/A2)    1.1 Ma (Aloe/A2)
+      G1     2.9 Ma (Baobab/B2)  -
 
     """
 }
@@ -403,6 +423,12 @@ test "a conflicting date limits nothing, and rules out no later date" {
       Aloe/A1 at 2.2 ± 0.1 Ma
         conflicts with Aloe/A2 at 2.5 ± 0.1 Ma, because Aloe/A1 is below Aloe/A2
 
+    Group ages
+      Group  At least            At most
+      G3     1.9 Ma (Baobab/B2)  2.1 Ma (Baobab/B2)
+      G2     2.4 Ma (Aloe/A2)    2.6 Ma (Aloe/A2)
+      G1     2.4 Ma (Aloe/A2)    -
+
     """
 }
 
@@ -427,6 +453,10 @@ test "a conflict within a group or a bed names the first kept date that it can't
       Aloe/A1 at 1.85 ± 0.01 Ma
         conflicts with Aloe/A1 at 2 ± 0.05 Ma, because they date one bed
 
+    Group ages
+      Group  At least           At most
+      G1     1.95 Ma (Aloe/A1)  2 Ma (Baobab/B1)
+
     """
 }
 
@@ -450,6 +480,13 @@ test "a range includes its ends and stops at 0, and the earlier of tied dates is
   expect added_by_dates(beds, dates, fossils) == """
 
     Dates: 5 kept, 0 conflicting
+
+    Group ages
+      Group  At least          At most
+      G4     0 Ma (Aloe/A4)    0.020001 Ma (Aloe/A4)
+      G3     0.8 Ma (Aloe/A3)  0.8 Ma (Aloe/A1)
+      G2     0.8 Ma (Aloe/A3)  0.8 Ma (Aloe/A1)
+      G1     0.8 Ma (Aloe/A3)  0.8 Ma (Aloe/A1)
 
     """
 }

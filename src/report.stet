@@ -1,10 +1,11 @@
 // Writes a correlation out for a geologist to read.
 import printf
 import unicode
+import ./ages { Limit, Limits }
 import ./alignment { Alignment, GroupId }
 import ./contradiction { Climb }
 import ./correlation { Correlation }
-import ./dates { Age, Date, Relation, Verdict, settle }
+import ./dates { Age, Date, Relation, Verdict, kept_in, settle }
 import ./fossils { Fossil, bracket }
 import ./old_links { Reason }
 import ./scores { Score }
@@ -23,7 +24,9 @@ pub fn write(
   if not fossils.is_empty() { sections.push(fossils_section(found.alignment, fossils)) }
   if not dates.is_empty() {
     verdicts = settle(found.alignment, dates)
+    group_ages = ages.of_groups(found.alignment, kept_in(verdicts))
     sections.push(dates_section(found.alignment.site, verdicts))
+    sections.push(group_ages_section(found.alignment.site, group_ages))
   }
 
   sections.join("\n")
@@ -126,6 +129,22 @@ fn dates_section(site: Site, verdicts: [Verdict]) -> Text {
   }
 
   text
+}
+
+fn group_ages_section(site: Site, group_ages: [Limits]) -> Text {
+  var rows: List<List<Text>> = [["Group", "At least", "At most"]]
+  for group, limits in reverse group_ages { rows.push(limits_row(site, group_name(group), limits)) }
+
+  line("Group ages") + indented_table(rows)
+}
+
+fn limits_row(site: Site, name: Str, limits: Limits) -> List<Text> {
+  [name, limit_text(site, limits.at_least), limit_text(site, limits.at_most)]
+}
+
+fn limit_text(site: Site, found: Limit?) -> Text {
+  limit = found else return "-"
+  "{age_text(limit.age)} Ma ({site.beds[limit.bed].label()})"
 }
 
 fn relation_text(site: Site, relation: Relation, beds: Link) -> Text {
