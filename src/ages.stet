@@ -1,6 +1,7 @@
-// Carries the kept dates through the shared order, to limit the age of each group.
+// Carries the kept dates through the shared order, to limit the age of each group and fossil.
 import ./alignment { Alignment }
 import ./dates { Age, Date }
+import ./fossils { Bracket }
 import ./site { BedId }
 
 // `bed` is the dated bed that sets the limit.
@@ -17,6 +18,16 @@ pub fn of_groups(alignment: Alignment, kept: [Date]) -> List<Limits> {
     in_or_below = kept.filter(date => at_or_below[group].has(group_of[date.bed]))
     Limits { at_least: highest_lower_end(in_or_above), at_most: lowest_upper_end(in_or_below) }
   })
+}
+
+// A fossil is no younger than the bed above it, and no older than the bed below.
+pub fn of_fossil(alignment: Alignment, group_ages: [Limits], beds: Bracket) -> Limits {
+  group_of = alignment.group_of
+  if beds.within is some(bed) { return group_ages[group_of[bed]] }
+  Limits {
+    at_least: if beds.above is some(bed) { group_ages[group_of[bed]].at_least } else { none },
+    at_most: if beds.below is some(bed) { group_ages[group_of[bed]].at_most } else { none },
+  }
 }
 
 fn highest_lower_end(dates: [Date]) -> Limit? {

@@ -331,6 +331,10 @@ test "a date is carried across a match, and one that the order rules out conflic
       G2     1.45 Ma (Baobab/B2)  1.55 Ma (Baobab/B2)
       G1     1.85 Ma (Aloe/A1)    1.89 Ma (Aloe/A1)
 
+    Fossil ages
+      Fossil  At least           At most
+      Tusk    1.85 Ma (Aloe/A1)  -
+
     """
 }
 
@@ -367,6 +371,12 @@ test "dates are carried through pinned groups, and through groups with no date" 
       G2     1.85 Ma (Baobab/B1)  1.89 Ma (Baobab/B1)
       G1     1.85 Ma (Baobab/B1)  -
 
+    Fossil ages
+      Fossil         At least             At most
+      Hippo jaw      1.45 Ma (Croton/C3)  1.89 Ma (Baobab/B1)
+      Pig molar      1.67 Ma (Croton/C1)  1.73 Ma (Croton/C1)
+      Hominin femur  1.67 Ma (Croton/C1)  -
+
     """
 }
 
@@ -395,6 +405,13 @@ test "groups that the rocks don't order say nothing about each other's ages" {
       G3     2.9 Ma (Baobab/B2)  3.1 Ma (Baobab/B2)
       G2     0.9 Ma (Aloe/A2)    1.1 Ma (Aloe/A2)
       G1     2.9 Ma (Baobab/B2)  -
+
+    Fossil ages
+      Fossil  At least          At most
+      Rib     0.9 Ma (Aloe/A2)  -
+      Horn    -                 3.1 Ma (Baobab/B2)
+      Tooth   -                 -
+      Skull   -                 -
 
     """
 }
@@ -428,6 +445,11 @@ test "a conflicting date limits nothing, and rules out no later date" {
       G3     1.9 Ma (Baobab/B2)  2.1 Ma (Baobab/B2)
       G2     2.4 Ma (Aloe/A2)    2.6 Ma (Aloe/A2)
       G1     2.4 Ma (Aloe/A2)    -
+
+    Fossil ages
+      Fossil  At least            At most
+      Jaw     2.4 Ma (Aloe/A2)    -
+      Rib     1.9 Ma (Baobab/B2)  2.6 Ma (Aloe/A2)
 
     """
 }
@@ -487,6 +509,12 @@ test "a range includes its ends and stops at 0, and the earlier of tied dates is
       G3     0.8 Ma (Aloe/A3)  0.8 Ma (Aloe/A1)
       G2     0.8 Ma (Aloe/A3)  0.8 Ma (Aloe/A1)
       G1     0.8 Ma (Aloe/A3)  0.8 Ma (Aloe/A1)
+
+    Fossil ages
+      Fossil  At least          At most
+      Shell   0.8 Ma (Aloe/A3)  0.8 Ma (Aloe/A1)
+      Flake   0 Ma (Aloe/A4)    0.020001 Ma (Aloe/A4)
+      Bead    -                 0.020001 Ma (Aloe/A4)
 
     """
 }

@@ -27,6 +27,9 @@ pub fn write(
     group_ages = ages.of_groups(found.alignment, kept_in(verdicts))
     sections.push(dates_section(found.alignment.site, verdicts))
     sections.push(group_ages_section(found.alignment.site, group_ages))
+    if not fossils.is_empty() {
+      sections.push(fossil_ages_section(found.alignment, group_ages, fossils))
+    }
   }
 
   sections.join("\n")
@@ -136,6 +139,16 @@ fn group_ages_section(site: Site, group_ages: [Limits]) -> Text {
   for group, limits in reverse group_ages { rows.push(limits_row(site, group_name(group), limits)) }
 
   line("Group ages") + indented_table(rows)
+}
+
+fn fossil_ages_section(alignment: Alignment, group_ages: [Limits], fossils: [Fossil]) -> Text {
+  var rows: List<List<Text>> = [["Fossil", "At least", "At most"]]
+  for fossil in fossils {
+    limits = ages.of_fossil(alignment, group_ages, bracket(alignment.site, fossil))
+    rows.push(limits_row(alignment.site, fossil.name, limits))
+  }
+
+  line("Fossil ages") + indented_table(rows)
 }
 
 fn limits_row(site: Site, name: Str, limits: Limits) -> List<Text> {
