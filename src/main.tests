@@ -586,7 +586,8 @@ fn report_on(survey: Survey) -> Text {
   Fs.files["beds"] = survey.beds_sheet().into_bytes()
   Fs.files["pins"] = survey.pins_sheet().into_bytes()
   Fs.files["fossils"] = survey.fossils_sheet().into_bytes()
-  Env.arguments = ["beds", "--pins", "pins", "--fossils", "fossils"]
+  Fs.files["dates"] = survey.dates_sheet().into_bytes()
+  Env.arguments = ["beds", "--pins", "pins", "--fossils", "fossils", "--dates", "dates"]
   Stdout.out.clear()
   with OldModule = survey { expect main() == 0 }
   Stdout.out.utf8_lossy()
@@ -596,4 +597,11 @@ test "all that the report says is true of the sheets and the old module's answer
   var rng = random.new(seed)
   survey = Survey.drawn(edit rng)
   expect_true_report(report_on(survey), survey)
+}
+
+test "dates only add to the end of the report" (seed: u32) {
+  var rng = random.new(seed)
+  survey = Survey.drawn(edit rng)
+  before_dates = report_on(survey).cut_text("\nDates: ").0
+  expect before_dates == report_on(Survey { ..survey, dates: [] })
 }

@@ -1,8 +1,13 @@
 // Reads a printed report back, and expects each thing that it says to be true of the survey.
-import ./surveys { Find, Pair, Survey, threshold_percent }
+import ./surveys { Dating, Find, Pair, Survey, in_millions, threshold_percent }
 
 // `level_of` has each bed's group as it was printed, from 1 at the bottom.
-type Reading { survey: Survey, level_of: List<Int>, counted_percents: Map<Pair, Int> }
+type Reading {
+  survey: Survey,
+  level_of: List<Int>,
+  counted_percents: Map<Pair, Int>,
+  at_least_as_old: List<Pair>,  // `a` is in the group of `b`, or below it in its gully
+}
 
 pub fn expect_true_report(report: Str, survey: Survey) {
   rows = section(report, "Shared bed order")[2..].map(cells).reversed()
@@ -12,6 +17,8 @@ pub fn expect_true_report(report: Str, survey: Survey) {
   reading.expect_pins(section(report, "Pins"))
   reading.expect_links(section(report, "Old links"))
   reading.expect_fossils(section(report, "Fossils"))
+  kept = reading.expect_dates(section(report, "Dates"))
+  reading.expect_ages(section(report, "Group ages"), section(report, "Fossil ages"), kept)
 
   gully_count = Set.of(survey.beds.map(bed => bed.gully)).size
   expect report.words().filter_map(word => word.to_int())[..2] == [survey.beds.size, gully_count]
@@ -46,13 +53,15 @@ fn read_groups(rows: [List<Text>], survey: Survey) -> Reading {
   }
 
   expect not level_of.has(0)
+  var at_least_as_old = List<Pair>()
   for a, one in survey.beds {
     for b, other in survey.beds {
       if one.is_below(other) { expect level_of[a] < level_of[b] }
+      if one.is_below(other) or level_of[a] == level_of[b] { at_least_as_old.push(Pair { a, b }) }
     }
   }
 
-  Reading { survey, level_of, counted_percents: survey.counted_percents() }
+  Reading { survey, level_of, counted_percents: survey.counted_percents(), at_least_as_old }
 }
 
 fn Reading.beds_where(self, is_wanted: fn(Size) -> Bool) -> List<Size> {
@@ -67,6 +76,10 @@ fn Reading.bed_below(self, find: Find) -> Size? {
 fn Reading.bed_above(self, find: Find) -> Size? {
   beds = @survey.beds
   @beds_where(bed => find.is_below(beds[bed])).min_by(bed => beds[bed].height)
+}
+
+fn Reading.bed_at(self, find: Find) -> Size? {
+  @survey.beds.find_where(bed => bed.gully == find.gully and bed.height == find.height)
 }
 
 fn Reading.lowest_percent(self, level: Int, other_level: Int) -> Int? {
@@ -205,13 +218,127 @@ fn Reading.expect_fossils(self, lines: [Text]) {
       @bed_text(@bed_below(fossil)),
       @bed_text(@bed_above(fossil)),
     ]
-    within =
-      @survey.beds.find_where(bed => bed.gully == fossil.gully and bed.height == fossil.height)
+    within = @bed_at(fossil)
     if within is not none { row.push("within {@bed_text(within)}") }
     if @survey.beds.all(bed => bed.gully != fossil.gully) {
       row.push("no beds are logged in this gully")
     }
 
     expect cells(lines[2 + at]) == row
+  }
+}
+
+data Range { low: Int? = none, high: Int? = none }
+
+// The slow model of dating. It narrows each bed's range by its own dates, and then by the ranges of
+// the beds in its group and its gully, until nothing changes.
+fn Reading.ranges(self, dates: [Dating]) -> List<Range> {
+  var ranges = List.filled(@level_of.size, Range {})
+  for date in dates {
+    ranges[date.bed].raise(max(date.age - date.error, 0))
+    ranges[date.bed].lower(date.age + date.error)
+  }
+
+  loop {
+    before = copy ranges
+    for pair in @at_least_as_old {
+      ranges[pair.a].raise(ranges[pair.b].low)
+      ranges[pair.b].lower(ranges[pair.a].high)
+    }
+
+    if ranges == before { return ranges }
+  }
+}
+
+fn Range.raise(edit self, end: Int?) {
+  if end is some(age) { @low = max(@low else age, age) }
+}
+
+fn Range.lower(edit self, end: Int?) {
+  if end is some(age) { @high = min(@high else age, age) }
+}
+
+fn Reading.can_be_true(self, dates: [Dating]) -> Bool {
+  not @ranges(dates)
+    .any(range => range.low is some(low) and range.high is some(high) and low > high)
+}
+
+fn Reading.date_text(self, date: Dating) -> Text {
+  "{@survey.beds[date.bed].label()} at {in_millions(date.age)} ± {in_millions(date.error)} Ma"
+}
+
+// Returns the dates that should be kept.
+fn Reading.expect_dates(self, lines: [Text]) -> List<Dating> {
+  var kept = List<Dating>(), conflicting = 0
+  for date in @survey.dates {
+    if @can_be_true(kept + [date]) {
+      kept.push(date)
+      continue
+    }
+
+    conflicting += 1
+    earlier = kept.first_where(each => not @can_be_true([each, date]))
+      else panic("no single date rules this one out")
+    expect lines[2 * conflicting - 1] == @date_text(date)
+    reason = lines[2 * conflicting].strip_prefix("conflicts with {@date_text(earlier)}, because ")
+      else panic("the wrong date is named")
+    @expect_relation(reason, earlier, date)
+  }
+
+  if @survey.dates.is_empty() {
+    expect lines.is_empty()
+  } else {
+    expect lines[0] == "Dates: {kept.size} kept, {conflicting} conflicting"
+    expect lines.size == 1 + 2 * conflicting
+  }
+
+  kept
+}
+
+fn Reading.expect_relation(self, reason: Str, earlier: Dating, later: Dating) {
+  pair = Pair { a: earlier.bed, b: later.bed }
+  if pair.a == pair.b {
+    expect reason == "they date one bed"
+  } else if @level_of[pair.a] == @level_of[pair.b] {
+    expect reason == @pair_text(pair)
+  } else {
+    // A chain only explains the conflict if it starts from the bed that was dated as the younger.
+    younger = if earlier.age < later.age { earlier } else { later }
+    expect reason.starts_with("{@survey.beds[younger.bed].label()} ")
+    @expect_climb(reason, pair, @level_of)
+  }
+}
+
+// Each limit names the first kept date that would set it alone.
+fn Reading.limit_texts(self, kept: [Dating], end_of: fn(Range) -> Int?) -> List<Text> {
+  (together, alone) = (@ranges(kept), kept.map(date => @ranges([date])))
+  List.filled_by(together.size, bed => {
+    age = end_of(together[bed]) else return "-"
+    at = alone.find_where(ranges => end_of(ranges[bed]) == age) else panic("no date sets it")
+    "{in_millions(age)} Ma ({@survey.beds[kept[at].bed].label()})"
+  })
+}
+
+fn Reading.expect_ages(self, group_lines: [Text], fossil_lines: [Text], kept: [Dating]) {
+  if @survey.dates.is_empty() {
+    expect group_lines.is_empty() and fossil_lines.is_empty()
+    return
+  }
+
+  at_least = @limit_texts(kept, range => range.low)
+  at_most = @limit_texts(kept, range => range.high)
+  expect group_lines.size == 2 + Set.of(@level_of).size
+  for bed, level in @level_of {
+    expect cells(group_lines[group_lines.size - level]) == ["G{level}", at_least[bed], at_most[bed]]
+  }
+
+  expect fossil_lines.size == if @survey.fossils.is_empty() { 0 } else { 2 + @survey.fossils.size }
+  for at, fossil in @survey.fossils {
+    within = @bed_at(fossil)
+    expect cells(fossil_lines[2 + at]) == [
+      fossil.name,
+      (within else @bed_above(fossil)).map(bed => at_least[bed]) else "-",
+      (within else @bed_below(fossil)).map(bed => at_most[bed]) else "-",
+    ]
   }
 }

@@ -14,6 +14,11 @@ pub fn Find.is_below(self, other: Find) -> Bool { @gully == other.gully and @hei
 // Two positions in `Survey.beds`.
 pub data Pair { a: Size, b: Size }
 
+// `bed` is a position in `Survey.beds`. The numbers are in quarters of a million years.
+pub data Dating { bed: Size, age: Int, error: Int }
+
+pub fn in_millions(quarters: Int) -> Text { "{F64(quarters) / 4.0}" }
+
 pub data Survey {
   beds: List<Find>,
   fossils: List<Find>,
@@ -21,6 +26,7 @@ pub data Survey {
   measured: List<List<Text>>,        // each bed's oxides
   percents: Map<Pair, Int> = Map(),  // each score, both ways round
   links: List<Pair> = [],            // the old module's, from the earlier gully to the later
+  dates: List<Dating> = [],
 }
 
 pub const threshold_percent = 92
@@ -53,7 +59,18 @@ pub fn Survey.drawn(edit rng: Rng) -> Survey {
     List.filled_by(rng.below(10), _ => Pair { a: rng.below(beds.size), b: rng.below(beds.size) })
   var survey = Survey { beds, fossils, pins, measured: drawn_oxides(beds.size, edit rng) }
   survey.add_scores(edit rng)
+  survey.dates = drawn_dates(beds, edit rng)
   survey
+}
+
+// Lower beds tend to be older. With so few ages, many ranges tie, just touch or reach below 0.
+fn drawn_dates(beds: [Find], edit rng: Rng) -> List<Dating> {
+  (spread, max_error) = (rng.below(12), rng.below(6))
+  List.filled_by(rng.below(16), _ => {
+    bed = rng.below(beds.size)
+    age = (14 - beds[bed].height) / 4 + rng.below(spread + 1)
+    Dating { bed, age, error: rng.below(max_error + 1) }
+  })
 }
 
 // The site has from one to five oxides, and each bed has at least one of them.
@@ -123,6 +140,16 @@ pub fn Survey.pins_sheet(self) -> Text {
 pub fn Survey.fossils_sheet(self) -> Text {
   "fossil,gully,height\n"
     + @fossils.map(each => "{each.name},{each.gully},{each.metres()}\n").join("")
+}
+
+pub fn Survey.dates_sheet(self) -> Text {
+  var sheet = "gully,bed,age,error\n"
+  for date in @dates {
+    bed = @beds[date.bed]
+    sheet += "{bed.gully},{bed.name},{in_millions(date.age)},{in_millions(date.error)}\n"
+  }
+
+  sheet
 }
 
 pub Survey is OldModule {
