@@ -1,4 +1,5 @@
 // Explains why two groups can't be the same ash.
+import bitset { BitSet }
 import ./alignment { Alignment, GroupId }
 import ./site { BedId, Link }
 
@@ -69,7 +70,7 @@ fn search_upward(alignment: Alignment, start: GroupId, goal: GroupId) -> Map<Gro
   claim if result is none { start == goal or not alignment.is_at_or_below(start, goal) }
 
   group_of = alignment.group_of
-  var reached_by = Map<GroupId, Step>(), waiting = Deque<GroupId>()
+  var reached_by = Map<GroupId, Step>(), waiting = Deque<GroupId>(), passed = BitSet.new()
   waiting.push_back(start)
   while not reached_by.has(goal) {
     invariant is_under_way(reached_by, waiting, none, alignment, start, goal)
@@ -93,9 +94,14 @@ fn search_upward(alignment: Alignment, start: GroupId, goal: GroupId) -> Map<Gro
             and is_climbed(lower, reached_by, alignment, goal))
 
         upper = next
-        if reached_by.has(group_of[upper]) { continue }
-        reached_by[group_of[upper]] = Step { lower, upper }
-        waiting.push_back(group_of[upper])
+        if not reached_by.has(group_of[upper]) {
+          reached_by[group_of[upper]] = Step { lower, upper }
+          waiting.push_back(group_of[upper])
+        }
+
+        // Climbing the rest of the gully again would reach nothing new, and is slow if it's deep.
+        if passed.has(upper) { break }
+        passed.add(upper)
       }
     }
   }

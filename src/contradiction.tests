@@ -26,5 +26,23 @@ test "a link has steps against it exactly when it's impossible, and each step is
     }
 
     expect group == ends[1]
+    expect climb.steps.size == fewest_steps(current, ends[0], ends[1])
   }
+}
+
+fn fewest_steps(alignment: Alignment, start: GroupId, goal: GroupId) -> Int {
+  var reached = Set.of([start]), steps = 0
+  while not reached.has(goal) {
+    before = copy reached
+    for a, lower in alignment.site.beds {
+      for b, upper in alignment.site.beds {
+        is_step = lower.gully == upper.gully and lower.height < upper.height
+        if is_step and before.has(alignment.group_of[a]) { reached.add(alignment.group_of[b]) }
+      }
+    }
+
+    steps += 1
+  }
+
+  steps
 }
