@@ -38,7 +38,7 @@ def eruption_of(bed):
     return bed.split("/")[1]
 
 
-def run(analyses, pins):
+def run(analyses, pins, *options):
     with open("beds.csv", "w") as sheet:
         print("gully,bed,height,latitude,notes", *OXIDES, sep=",", file=sheet)
         for bed, analysis in analyses.items():
@@ -48,7 +48,8 @@ def run(analyses, pins):
         print("gully_a,bed_a,gully_b,bed_b", file=sheet)
         for a, b in pins:
             print(*a.split("/"), *b.split("/"), sep=",", file=sheet)
-    return subprocess.check_output([os.environ["PROGRAM"], "beds.csv", "--pins", "pins.csv"], text=True)
+    command = [os.environ["PROGRAM"], "beds.csv", "--pins", "pins.csv", *options]
+    return subprocess.check_output(command, encoding="utf-8")
 
 
 def groups_from_bottom(report):
@@ -121,6 +122,68 @@ def check_against_truth(report, analyses):
     assert len(matched & true) >= 0.99 * len(true)
 
 
+def run_with_dates(analyses, dates, fossil_beds):
+    """Each date has an error of 2, and each fossil lies just above its bed."""
+    with open("dates.csv", "w") as sheet:
+        print("gully,bed,age,error", file=sheet)
+        for bed, age in dates:
+            print(*bed.split("/"), age, 2, sep=",", file=sheet)
+    with open("fossils.csv", "w") as sheet:
+        print("fossil,gully,height", file=sheet)
+        for at, bed in enumerate(fossil_beds):
+            print(f"f{at},{bed}.5".replace("/", ","), file=sheet)
+    return run(analyses, [], "--dates", "dates.csv", "--fossils", "fossils.csv")
+
+
+def rows_of(table):
+    return [re.split(r"  +", row.strip()) for row in table.splitlines()[2:]]
+
+
+def check_ages(report, gullies, dates, fossil_beds):
+    *_, dates_section, group_ages, fossil_ages = report.split("\n\n")
+    groups = groups_from_bottom(report[: report.index(dates_section)])
+    level = {bed: at for at, group in enumerate(groups) for bed in group}
+    bed_above = {lower: upper for gully in gullies for lower, upper in itertools.pairwise(gully)}
+    at_or_above = {}
+    for at in reversed(range(len(groups))):
+        next_up = [level[bed_above[bed]] for bed in groups[at] if bed in bed_above]
+        at_or_above[at] = {at}.union(*(at_or_above[each] for each in next_up))
+
+    def is_too_young(lower, upper):
+        return level[upper[0]] in at_or_above[level[lower[0]]] and lower[1] + 2 < upper[1] - 2
+
+    kept, conflicts = [], []
+    for date in dates:
+        against = [each for each in kept if is_too_young(date, each) or is_too_young(each, date)]
+        if against:
+            conflicts.append((date, against[0]))
+        else:
+            kept.append(date)
+
+    heading, *lines = dates_section.splitlines()
+    assert heading == f"Dates: {len(kept)} kept, {len(conflicts)} conflicting" and conflicts
+    for ((bed, age), (other, other_age)), first, second in zip(conflicts, lines[::2], lines[1::2], strict=True):
+        named, reason = second.split(", because ")
+        assert (first, named) == (f"  {bed} at {age} ± 2 Ma", f"    conflicts with {other} at {other_age} ± 2 Ma")
+        if level[bed] == level[other]:
+            assert reason == ("they date one bed" if bed == other else f"{other} = {bed}")
+        else:
+            check_climb(reason, {bed, other}, level)
+
+    def limit(pick, ends):
+        return "{} Ma ({})".format(*pick(ends, key=lambda end: end[0])) if ends else "-"
+
+    at_least, at_most = {}, {}
+    for at in range(len(groups)):
+        at_least[at] = limit(max, [(age - 2, bed) for bed, age in kept if level[bed] in at_or_above[at]])
+        at_most[at] = limit(min, [(age + 2, bed) for bed, age in kept if at in at_or_above[level[bed]]])
+    assert rows_of(group_ages) == [[f"G{at + 1}", at_least[at], at_most[at]] for at in reversed(at_least)]
+    assert rows_of(fossil_ages) == [
+        [f"f{at}", at_least[level[bed_above[bed]]] if bed in bed_above else "-", at_most[level[bed]]]
+        for at, bed in enumerate(fossil_beds)
+    ]
+
+
 def main():
     gullies = make_gullies()
     analyses = {bed: analysis for gully in gullies for bed, analysis in gully.items()}
@@ -129,6 +192,14 @@ def main():
     report = run(analyses, [])
     check_rules(report, gullies, analyses, [], links)
     check_against_truth(report, analyses)
+
+    # The eruptions are a million years apart, and many dates miss by more than their errors.
+    dating = random.Random(2)
+    dated_beds, fossil_beds = (dating.choices(list(analyses), k=count) for count in (500, 5000))
+    dates = [(bed, 100 - int(eruption_of(bed)) + dating.randint(-4, 4)) for bed in dated_beds]
+    dated_report = run_with_dates(analyses, dates, fossil_beds)
+    assert dated_report.startswith(report + "\nFossils\n")
+    check_ages(dated_report, gullies, dates, fossil_beds)
 
     # Random pins fight the chemistry, and each other.
     pins = [tuple(rng.sample(list(analyses), 2)) for _ in range(200)]
