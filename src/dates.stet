@@ -132,6 +132,10 @@ fn first_conflict(
 }
 
 pub fn kept_in(verdicts: [Verdict]) -> List<Date> {
+  claim every date: Date {
+    result.has(date) == verdicts.has(Verdict { date, conflict: none })
+  }
+
   verdicts.filter(verdict => verdict.conflict is none).map(verdict => verdict.date)
 }
 

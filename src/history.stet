@@ -1,6 +1,7 @@
 // What it means for dates to be true. Only claims use this, and it counts ages in years.
 import ./alignment { Alignment }
 import ./dates { Date }
+import ./fossils { Fossil }
 
 part proofs/history
 
@@ -14,6 +15,22 @@ pub spec fn can_be_true(dates: [Date], alignment: Alignment) -> Bool {
 pub spec fn group_can_be(age: Int, group: Int, dates: [Date], alignment: Alignment) -> Bool {
   any history: History {
     history.fits(dates, alignment) and history.age_of.get(group) == age
+  }
+}
+
+pub spec fn fossil_can_be(age: Int, fossil: Fossil, dates: [Date], alignment: Alignment) -> Bool {
+  any history: History {
+    history.fits(dates, alignment) and history.buries(fossil, age, alignment)
+  }
+}
+
+// The fossil is no older than any bed under it in its gully, and no younger than any over it.
+pub spec fn History.buries(self, fossil: Fossil, age: Int, alignment: Alignment) -> Bool {
+  age >= 0 and @age_of.size == alignment.groups.size and every id, bed in alignment.site.beds {
+    if bed.gully == fossil.gully {
+      (if bed.height <= fossil.height { age <= @age_of[alignment.group_of[id]] })
+        and (if bed.height >= fossil.height { age >= @age_of[alignment.group_of[id]] })
+    }
   }
 }
 

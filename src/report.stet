@@ -144,7 +144,7 @@ fn group_ages_section(site: Site, group_ages: [Limits]) -> Text {
 fn fossil_ages_section(alignment: Alignment, group_ages: [Limits], fossils: [Fossil]) -> Text {
   var rows: List<List<Text>> = [["Fossil", "At least", "At most"]]
   for fossil in fossils {
-    limits = ages.of_fossil(alignment, group_ages, bracket(alignment.site, fossil))
+    limits = ages.of_fossil(alignment, group_ages, fossil)
     rows.push(limits_row(alignment.site, fossil.name, limits))
   }
 
