@@ -4,8 +4,8 @@ import ./alignment { Alignment, GroupId }
 import ./dates { Age, Date }
 import ./fossils { Fossil, bracket }
 import ./history {
-  History, can_be_true, fossil_can_be, group_can_be, is_in_or_above, is_in_or_below, least_age,
-  lower_end, pairs_decide, upper_end, youngest, youngest_fits,
+  History, can_be_true, fossil_can_be, group_can_be, is_in_or_above, is_in_or_below, lower_end,
+  upper_end, youngest, youngest_fits,
 }
 import ./site { BedId, Site }
 
@@ -99,9 +99,7 @@ fn highest_lower_end(
   claim is_at_least(result, group, kept, alignment)
 
   var highest: Limit? = none
-  for at, date in kept {
-    invariant is_at_least(highest, group, kept[..at], alignment)
-
+  for date in kept {
     if not at_or_below[alignment.group_of[date.bed]].has(group) { continue }
     if highest is some(limit) and limit.age >= date.youngest() { continue }
     highest = Limit { age: date.youngest(), bed: date.bed }
@@ -120,9 +118,7 @@ fn lowest_upper_end(
   claim is_at_most(result, group, kept, alignment)
 
   var lowest: Limit? = none
-  for at, date in kept {
-    invariant is_at_most(lowest, group, kept[..at], alignment)
-
+  for date in kept {
     if not at_or_below[group].has(alignment.group_of[date.bed]) { continue }
     if lowest is some(limit) and limit.age <= date.oldest() { continue }
     lowest = Limit { age: date.oldest(), bed: date.bed }

@@ -68,19 +68,12 @@ pub fn settle(alignment: Alignment, dates: [Date]) -> List<Verdict> {
 
   at_or_below = alignment.at_or_below()
   var verdicts = List<Verdict>()
-  for at, date in dates {
-    invariant verdicts.map(verdict => verdict.date) == dates[..at]
+  for date in dates {
     invariant every one in verdicts {
       every other in verdicts {
         if one.conflict is none and other.conflict is none {
           is_old_enough(one.date, other.date, alignment)
         }
-      }
-    }
-
-    invariant every done, verdict in verdicts {
-      if verdict.conflict is some(conflict) {
-        conflict.is_true_of(verdict.date, verdicts[..done], alignment)
       }
     }
 

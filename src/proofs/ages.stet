@@ -8,8 +8,9 @@ proof fn group_is_exact(limits: Limits, group: Int, age: Int, kept: [Date], alig
   claim limits.allow(age) == group_can_be(age, group, kept, alignment)
 
   if limits.allow(age) {
-    pairs_decide(kept, alignment)
     youngest_fits(kept, alignment, group, age)
+
+    // This is the history in which the group has that age.
     prove youngest(kept, alignment, group, age).age_of[group] == age
   }
 }
@@ -64,10 +65,8 @@ proof fn fossil_is_exact(
 
   if under is some(lower) and over is some(upper) {
     alignment.stays_above(alignment.group_of[lower], lower, upper)
-    stay_in_order(limits, alignment.group_of[lower], alignment.group_of[upper], kept, alignment)
   }
 
-  pairs_decide(kept, alignment)
   raised = if under is some(bed) { Int(alignment.group_of[bed]) } else { -1 }
   prove every age: Int {
     if limits.allow(age) { fossil_can_be(age, fossil, kept, alignment) }
