@@ -2,7 +2,8 @@
 
 Matches volcanic ash beds across many gullies, so that no bed ends up above itself. It keeps the
 chemical scores of an older Python module that matched gullies in pairs, and prints one shared bed
-order, the old links that it rejected, and the beds that bracket each fossil.
+order, the old links that it rejected, and the beds that bracket each fossil. Given dates for a few
+beds, it also limits the age of each group and fossil.
 
 **legacy/ashmatch.py is a stand-in,** since the camp's own module wasn't supplied. To use the real
 one, put it in that file's place and adjust the two calls in src/old_module.py. Its scores have to
@@ -14,7 +15,8 @@ coefficient, so revisit it too.
 Building needs Python 3.11 or later and a C compiler. Keep tmp/main.foreign beside the program.
 
     stet build
-    tmp/main example/beds.csv --fossils example/fossils.csv --pins example/pins.csv
+    tmp/main example/beds.csv --fossils example/fossils.csv --pins example/pins.csv \
+      --dates example/dates.csv
 
 ```text
 9 beds in 3 gullies, matched at a threshold of 0.92
@@ -41,6 +43,24 @@ Fossils
   Hippo jaw      Aloe    5.2 m   Aloe/A2 (G2)    Aloe/A3 (G5)
   Pig molar      Baobab  3.1 m   Baobab/B1 (G2)  Baobab/B3 (G5)  within Baobab/B2 (G3)
   Hominin femur  Croton  1.4 m   -               Croton/C1 (G3)
+
+Dates: 3 kept, 1 conflicting
+  Aloe/A1 at 1.6 ± 0.05 Ma
+    conflicts with Baobab/B1 at 1.87 ± 0.02 Ma, because Aloe/A1 is below Aloe/A2 = Baobab/B1
+
+Group ages
+  Group  At least             At most
+  G5     1.45 Ma (Croton/C3)  1.55 Ma (Croton/C3)
+  G4     1.45 Ma (Croton/C3)  1.73 Ma (Croton/C1)
+  G3     1.67 Ma (Croton/C1)  1.73 Ma (Croton/C1)
+  G2     1.85 Ma (Baobab/B1)  1.89 Ma (Baobab/B1)
+  G1     1.85 Ma (Baobab/B1)  -
+
+Fossil ages
+  Fossil         At least             At most
+  Hippo jaw      1.45 Ma (Croton/C3)  1.89 Ma (Baobab/B1)
+  Pig molar      1.67 Ma (Croton/C1)  1.73 Ma (Croton/C1)
+  Hominin femur  1.67 Ma (Croton/C1)  -
 ```
 
 The sheets are comma-separated UTF-8, with a row of headings. Heights are in metres, upward from any
@@ -54,6 +74,7 @@ those of "Aloe". Check the count of gullies on the report's first line.
 | beds | `gully`, `bed`, `height`, and a column for each oxide. Leave a cell blank if it wasn't measured. |
 | `--fossils` | `fossil`, `gully`, `height` |
 | `--pins` | `gully_a`, `bed_a`, `gully_b`, `bed_b`. Put the surest first: where pins conflict, the earlier ones are kept. |
+| `--dates` | `gully`, `bed`, `age`, `error`. Both numbers are required, in millions of years from 0 to 5000, with at most six decimals. A bed may have several dates. Put the surest first. |
 
 The oxides are the columns headed SiO2, TiO2, Al2O3, Fe2O3, FeO, MnO, MgO, CaO, Na2O, K2O, P2O5, Cl or
 F. `--oxides Zr,Nb,CaO` replaces that list, and each of its names has to have a column. Either list
@@ -65,8 +86,8 @@ anything. The report lists them as "Not used", so look there for a mistyped oxid
 "Lies above" names the next group down in each of a group's gullies. If no chain of those leads from
 one group to another, **the rocks don't say which is older,** whatever their numbers.
 
-The exit code is 0 for a report, even one with conflicting pins. It's 1 for a mistake in a sheet, 2
-for a wrong option or an unreadable file, 3 if output was lost, and 4 if the old module failed.
+The exit code is 0 for a report, even one with conflicting pins or dates. It's 1 for a mistake in a
+sheet, 2 for a wrong option or an unreadable file, 3 if output was lost, and 4 if the old module failed.
 
 ## How beds are matched
 
@@ -89,10 +110,29 @@ the search starts, so even one that it already keeps can change other close matc
 every bed looks like every other, 2,000 can take a minute, and so can 5,000 with patchy analyses.
 Each pair of gullies is scored separately, so 2,000 beds spread over 1,000 gullies take 30 s.
 
+## How ages are found
+
+**Ages are only as good as the matches.** A wrong match carries a date to the wrong beds, so a conflict
+may mean a wrong match, and not a wrong date. Check each "=" in its reason. Dates never change a match.
+
+A date puts its bed's age from age − error (or 0) to age + error, ends included. A group's beds share
+one age, and a group is at least as old as any that lies above it, directly or through other groups.
+Groups that the rocks don't order say nothing about each other.
+
+Each date is kept unless it can't be true together with those kept before it. A conflict names the
+first of those that rules it out, and a conflicting date limits nothing.
+
+A group's "At least" is the highest lower end among the kept dates in it or above it, and its "At most"
+is the lowest upper end among those in it or below it. A fossil takes "At least" from the bed above it
+and "At most" from the bed below, or both from a bed that it's within. Each limit names the dated bed
+that sets it, and "-" means that there's none.
+
+500 dates and 5,000 fossils add about 0.1 s to a site of 2,000 beds, and 50,000 dates add 10 s.
+
 ## What's proved
 
-These hold whatever scores Python returns. They start from the beds, pins and fossils as they were
-read, and stop at the values that are handed on to be printed.
+These hold whatever scores Python returns. They start from the beds, pins, fossils and dates as they
+were read, and stop at the values that are handed on to be printed.
 
 - **The order.** Every logged bed is in exactly one group, a group holds at most one bed from each
   gully, and a bed that's lower in a gully is lower in the shared order. The same beds make the same
@@ -122,13 +162,23 @@ read, and stop at the values that are handed on to be printed.
   The function behind "Lowest score" finds the lowest score among the beds that it's given.
 - **Fossils.** The beds named below and above a fossil are the nearest in its gully, and one is named
   whenever there is one. A fossil is within a bed exactly when that bed is at its height, in its gully.
+- **Dates.** Each date is either kept or conflicting, and the kept ones can all be true at once. A
+  conflict names the first date kept before it that it can't be true with. Its reason is true of the
+  two beds, and a chain leads up from the one that was dated as the younger.
+- **Ages.** The ages within a group's or a fossil's limits are exactly those that it could have, given
+  the kept dates and the shared order. "At least" never exceeds "At most". A group's limit names the
+  bed of the first kept date that sets it.
 
 ## What's only tested
 
 - Reading the sheets, passing each score and link from Python to the right pair of beds, and wording
   the report. Generated surveys of up to 40 beds, with patchy analyses and missing and tied scores,
-  go through the whole command, and a separate reader checks the groups, columns, counts, reasons and
-  fossils that it prints. The groups, counts and reasons are also checked on a site of 2,000 beds.
+  go through the whole command, and a separate reader checks the groups, columns, counts, reasons,
+  fossils, dates and ages that it prints. The groups, counts, reasons, dates and ages are also checked
+  on a site of 2,000 beds.
+- That dates only add to the end of the report.
+- That the kept dates are handed on in the sheet's order, which settles ties, and that a fossil's limit
+  names the same bed as its group's does.
 - That a column which isn't used changes nothing but the "Not used" line, and never reaches Python.
 - That a score which a reason calls too low also reads as below the threshold.
 - That the "=" in a pin's conflict comes from earlier pins, and not from chemistry.

@@ -22,3 +22,21 @@ Fossils
   Hippo jaw      Aloe    5.2 m   Aloe/A2 (G2)    Aloe/A3 (G5)
   Pig molar      Baobab  3.1 m   Baobab/B1 (G2)  Baobab/B3 (G5)  within Baobab/B2 (G3)
   Hominin femur  Croton  1.4 m   -               Croton/C1 (G3)
+
+Dates: 3 kept, 1 conflicting
+  Aloe/A1 at 1.6 ± 0.05 Ma
+    conflicts with Baobab/B1 at 1.87 ± 0.02 Ma, because Aloe/A1 is below Aloe/A2 = Baobab/B1
+
+Group ages
+  Group  At least             At most
+  G5     1.45 Ma (Croton/C3)  1.55 Ma (Croton/C3)
+  G4     1.45 Ma (Croton/C3)  1.73 Ma (Croton/C1)
+  G3     1.67 Ma (Croton/C1)  1.73 Ma (Croton/C1)
+  G2     1.85 Ma (Baobab/B1)  1.89 Ma (Baobab/B1)
+  G1     1.85 Ma (Baobab/B1)  -
+
+Fossil ages
+  Fossil         At least             At most
+  Hippo jaw      1.45 Ma (Croton/C3)  1.89 Ma (Baobab/B1)
+  Pig molar      1.67 Ma (Croton/C1)  1.73 Ma (Croton/C1)
+  Hominin femur  1.67 Ma (Croton/C1)  -

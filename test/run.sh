@@ -3,7 +3,8 @@
 set -eu
 example=$(dirname "$0")/../example
 
-"$PROGRAM" "$example/beds.csv" --fossils "$example/fossils.csv" --pins "$example/pins.csv" > out
+"$PROGRAM" "$example/beds.csv" --fossils "$example/fossils.csv" --pins "$example/pins.csv" \
+  --dates "$example/dates.csv" > out
 diff "$example/report.txt" out
 
 # A report that can't be written isn't taken for a finished one.
