@@ -1,7 +1,10 @@
 # Notes
 
 ## Open questions
-None.
+- What should happen when one name falls on two groups, as when two beds are both named KBS and aren't
+  matched? The ticket for names doesn't say. Calling both just "KBS" would call unconnected beds the same
+  ash (rule 8), and could print that KBS lies above KBS (rule 2). For now each keeps its number after the
+  name, as in "KBS (G1)" and "KBS (G3)". Would you rather have the sheet refused, or a list of such names?
 
 ## Rules that must always hold
 1. A matched group holds at most one bed from each gully.
@@ -20,6 +23,8 @@ None.
     So "At least" never exceeds "At most".
 11. Every date is either kept or listed as conflicting, with a reason that's true.
 12. Dates never change a match, or anything else that the report says without them.
+13. Names never change a match, a count or an age.
+14. A group goes by the same name in every part of the report.
 
 ## Other rules
 - A bed has one height and no thickness. Two beds of a gully can't share a height or a name.
@@ -37,7 +42,7 @@ None.
   "A/b" with bed "x" and gully "A" with bed "b/x" would.
 - Bed names that differ only in characters that don't show are allowed, so two beds can look alike.
 - The required headings may be in any case and order. Blank rows are skipped, and so are extra named
-  columns in the sheets of pins, fossils and dates.
+  columns in the sheets of pins, fossils, dates and names.
 - A pin that names an unknown bed is a mistake in the sheet. A pin between two beds of one gully is a
   conflict. A pin that repeats a kept one is kept too.
 - Two beds that the old module gives no score count neither for nor against a group. Only a pin can
@@ -57,3 +62,8 @@ None.
   to the upper, worded as for pins.
 - Where dates tie for a limit, the earlier in the sheet is named. Lower ends that stop at 0 tie too.
 - Ages print without trailing zeros. A fossil in a gully with no logged beds has no limits.
+- A bed may be given several names, and a row may repeat. A repeated name keeps its first place.
+- A named group also keeps its number, in brackets, if its name could be taken for another group's. That
+  covers a name that two groups share, and a name such as "G2" while an unnamed group goes by that number.
+- Names that differ only in characters that don't show are different names, so two groups can look alike.
+  "-" is a name like any other, though under "Lies above" it reads as none.
