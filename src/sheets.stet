@@ -1,8 +1,9 @@
-// Reads the CSV sheets of beds, pins, fossils and dates.
+// Reads the CSV sheets of beds, pins, fossils, dates and names.
 import csv
 import unicode
 import ./dates { Age, Date, Measurement }
 import ./fossils { Fossil }
+import ./names { Naming }
 import ./site { Analysis, Bed, BedId, Height, Link, Site }
 
 pub data Mistake { message: Text }
@@ -108,6 +109,19 @@ pub fn read_dates(text: Str, site: Site) -> List<Date> {
   }
 
   dates
+}
+
+pub fn read_names(text: Str, site: Site) -> List<Naming> {
+  var namings = List<Naming>()
+  for row in Sheet.read(text, ["gully", "bed", "name"]).rows {
+    (bed, name) = (row.bed(site, "gully", "bed"), row.text("name"))
+
+    // The report puts commas between the groups under "Lies above".
+    if name.has(',') { fail row.mistake("the name \"{name}\" has a comma in it") }
+    namings.push(Naming { bed, name })
+  }
+
+  namings
 }
 
 // If "Aloe" and "aloe" were taken for two gullies, that gully's beds could match each other.

@@ -183,6 +183,31 @@ test "an age or an error has to be exact, and from 0 to 5000" {
   }
 }
 
+fn names_in(text: Str) -> List<Naming> { read_names(text, site_in("{heading}B,x,1,2\nA,x,1,2")) }
+
+test "names are read in order, as written but for the spaces at their ends" {
+  expect names_in("\nName,note,BED,Gully\n  Lower  Okote\u{a0},grey,x,B\n,,\nKBS,,x,A\nkbs,,x,A")
+    == [
+      Naming { bed: 1, name: "Lower  Okote" },
+      Naming { bed: 0, name: "KBS" },
+      Naming { bed: 0, name: "kbs" },
+    ]
+}
+
+test "a name needs a bed that exists, and can't be blank or hold a comma" {
+  (sheet, message) = each(
+    ("gully,bed\nA,x", "there's no column named name"),
+    ("gully,bed,name\nA,y,KBS", "line 2: there's no bed A/y"),
+    ("gully,bed,name\nA,x, ", "line 2: name is blank"),
+    ("gully,bed,name\nA,x,\"Okote, lower\"", `line 2: the name "Okote, lower" has a comma in it`),
+    (
+      "gully,bed,name\nA,x,Okote, lower",
+      "line 2: a row has a different number of cells than the header",
+    ),
+  )
+  expect names_in(sheet) fails Mistake { message }
+}
+
 test "a damaged sheet is read or refused, without a panic" (position: u16, new_byte: u8?) {
   var input = concat([heading, "A,x,1.5,2\nA,\"y\",2.5,\nB,x,-1,0.25\n"])
   index = Int(position) % input.size
