@@ -1,4 +1,5 @@
-// ashlink BEDS [--fossils FILE] [--pins FILE] [--dates FILE] [--threshold SCORE] [--oxides NAMES]
+// ashlink BEDS [--fossils FILE] [--pins FILE] [--dates FILE] [--names FILE] [--threshold SCORE]
+//   [--oxides NAMES]
 //
 // Reads the sheets, has the old Python module score the beds, and prints one consistent alignment.
 import cli
@@ -9,6 +10,7 @@ import tasks
 import ./correlation { correlate }
 import ./dates { Date }
 import ./fossils { Fossil }
+import ./names { Naming }
 import ./report
 import ./scores { Score, WrongAnswer, ask_old_module }
 import ./sheets { ChosenOxides }
@@ -20,6 +22,7 @@ data Options {
   fossils: cli.File?,  // a CSV file with fossil, gully and height
   pins: cli.File?,  // a CSV file with gully_a, bed_a, gully_b and bed_b, surest first
   dates: cli.File?,  // a CSV file with gully, bed, age and error in Ma, surest first
+  names: cli.File?,  // a CSV file with gully, bed and name, to call the groups by
   threshold: Score = 0.92,  // the lowest score that suggests the same ash
   oxides: ChosenOxides?,  // the columns to match on, as in Zr,Nb,CaO, in place of the usual oxides
 }
@@ -47,7 +50,7 @@ fn read_sheet<T: Owned>(file: cli.File, parse: fn(Str) -> T fails sheets.Mistake
 fn run(options: Options) {
   logged = read_sheet(options.beds, text => sheets.read_beds(text, options.oxides))
   site = Frozen.of(take logged.site)
-  var pins = List<Link>(), fossils = List<Fossil>(), dates = List<Date>()
+  var pins = List<Link>(), fossils = List<Fossil>(), dates = List<Date>(), namings = List<Naming>()
   if options.pins is some(file) {
     pins = read_sheet(file, text => sheets.read_pins(text, site))
   }
@@ -58,6 +61,10 @@ fn run(options: Options) {
 
   if options.dates is some(file) {
     dates = read_sheet(file, text => sheets.read_dates(text, site))
+  }
+
+  if options.names is some(file) {
+    namings = read_sheet(file, text => sheets.read_names(text, site))
   }
 
   old_results = ask_old_module(site, options.threshold) catch e {
@@ -71,7 +78,7 @@ fn run(options: Options) {
   }
 
   found = correlate(site, pins, old_results)
-  io.write_stdout(report.write(found, fossils, logged.unused_columns, dates)) catch e {
+  io.write_stdout(report.write(found, fossils, logged.unused_columns, dates, namings)) catch e {
     fail Failure { cause: :lost_output, message: "the report is incomplete: {e}" }
   }
 }

@@ -519,6 +519,103 @@ test "a range includes its ends and stops at 0, and the earlier of tied dates is
     """
 }
 
+const two_groups = """
+  gully,bed,height,Al2O3,CaO,Fe2O3
+  Aloe,A1,1,10,1,5
+  Baobab,B1,1,10,1,5
+  Baobab,B2,3,13,0.3,2
+  """
+
+const names_heading = "gully,bed,name\n"
+
+// Saves each sheet under the name of its option.
+fn report_with(beds: Str, sheets: [(Str, Str)]) -> Text {
+  for (option, sheet) in sheets { Fs.files[option] = copy sheet.bytes }
+  report_on_beds(beds, sheets.flat_map(((option, _)) => ["--{option}", "{option}"]))
+}
+
+test "a group goes by the name of its bed, and the others keep their numbers" {
+  expect report_with(two_groups, [("names", "gully,bed,name\nAloe,A1,KBS")]) == """
+    3 beds in 2 gullies, matched at a threshold of 0.92
+    Oxides: Al2O3, CaO, Fe2O3
+
+    Shared bed order, from the top down
+      Group  Lies above  Lowest score  Beds
+      G2     KBS         -             Baobab/B2
+      KBS    -           1.000         Aloe/A1 = Baobab/B1
+
+    Old links: 1 kept, 0 rejected
+
+    """
+}
+
+test "a sheet with no names changes nothing" {
+  expect report_with(two_groups, [("names", names_heading)]) == report_on_beds(two_groups)
+}
+
+test "a group with several names shows each once, in the sheet's order" {
+  fossils = "fossil,gully,height\nTusk,Aloe,0.5\nJaw,Baobab,1"
+  names = "gully,bed,name\nBaobab,B1,KBS\nAloe,A1,H2\nAloe,A1,KBS"
+  expect report_with(two_groups, [("fossils", fossils), ("names", names)]) == """
+    3 beds in 2 gullies, matched at a threshold of 0.92
+    Oxides: Al2O3, CaO, Fe2O3
+
+    Shared bed order, from the top down
+      Group     Lies above  Lowest score  Beds
+      G2        KBS = H2    -             Baobab/B2
+      KBS = H2  -           1.000         Aloe/A1 = Baobab/B1
+
+    Old links: 1 kept, 0 rejected
+
+    Fossils
+      Fossil  Gully   Height  Bed below  Bed above
+      Tusk    Aloe    0.5 m   -          Aloe/A1 (KBS = H2)
+      Jaw     Baobab  1 m     -          Baobab/B2 (G2)      within Baobab/B1 (KBS = H2)
+
+    """
+}
+
+test "the group ages go by name too" {
+  dates = "gully,bed,age,error\nAloe,A1,1.87,0.02"
+  names = "Name,note,BED,Gully\n  Lower Okote ,grey,B2,Baobab\n,,,\nKBS,,A1,Aloe"
+  expect report_with(two_groups, [("dates", dates), ("names", names)]) == """
+    3 beds in 2 gullies, matched at a threshold of 0.92
+    Oxides: Al2O3, CaO, Fe2O3
+
+    Shared bed order, from the top down
+      Group        Lies above  Lowest score  Beds
+      Lower Okote  KBS         -             Baobab/B2
+      KBS          -           1.000         Aloe/A1 = Baobab/B1
+
+    Old links: 1 kept, 0 rejected
+
+    Dates: 1 kept, 0 conflicting
+
+    Group ages
+      Group        At least           At most
+      Lower Okote  -                  1.89 Ma (Aloe/A1)
+      KBS          1.85 Ma (Aloe/A1)  1.89 Ma (Aloe/A1)
+
+    """
+}
+
+test "a mistake in the names exits with 1, and names the sheet" {
+  (row, problem) = each(
+    ("A,A9,KBS", "there's no bed A/A9"),
+    ("A,x, ", "name is blank"),
+    (`A,x,"Okote, lower"`, `the name "Okote, lower" has a comma in it`),
+  )
+  Fs.files["names.csv"] = concat([names_heading, row])
+  Env.arguments = ["beds", "--names", "names.csv"]
+  expect main() == 1 and Stdout.out.is_empty()
+  expect Log.lines == ["ashlink: names.csv: line 2: {problem}"]
+}
+
+test "a group's name can't put control characters in the report" {
+  report = report_with(two_groups, [("names", "gully,bed,name\nAloe,A1,\"K\nB\u{1b}S\"")])
+  expect report.count("K\u{fffd}B\u{fffd}S") == 2 and not report.contains("\u{1b}")
+}
+
 test "a sheet may have no beds" {
   Env.arguments = ["no-beds"]
   expect main() == 0 and Stdout.out.starts_with("0 beds in 0 gullies")

@@ -7,6 +7,7 @@ import ./contradiction { Climb }
 import ./correlation { Correlation }
 import ./dates { Age, Date, Relation, Verdict, kept_in, settle }
 import ./fossils { Fossil, bracket }
+import ./names { Naming }
 import ./old_links { Reason }
 import ./scores { Score }
 import ./site { BedId, Link, Site }
@@ -16,17 +17,22 @@ pub fn write(
   fossils: [Fossil],
   unused_columns: [Text],
   dates: [Date] = [],
+  namings: [Naming] = [],
 ) -> Text {
+  group_names = names.of_groups(found.alignment, namings)
   var sections: List<Text> = [summary(found, unused_columns)]
   if not found.pins.is_empty() { sections.push(pins_section(found)) }
-  sections.push(order_section(found))
+  sections.push(order_section(found, group_names))
   sections.push(old_links_section(found))
-  if not fossils.is_empty() { sections.push(fossils_section(found.alignment, fossils)) }
+  if not fossils.is_empty() {
+    sections.push(fossils_section(found.alignment, group_names, fossils))
+  }
+
   if not dates.is_empty() {
     verdicts = settle(found.alignment, dates)
     group_ages = ages.of_groups(found.alignment, kept_in(verdicts))
     sections.push(dates_section(found.alignment.site, verdicts))
-    sections.push(group_ages_section(found.alignment.site, group_ages))
+    sections.push(group_ages_section(found.alignment.site, group_names, group_ages))
     if not fossils.is_empty() {
       sections.push(fossil_ages_section(found.alignment, group_ages, fossils))
     }
@@ -61,13 +67,13 @@ fn pins_section(found: Correlation) -> Text {
   text
 }
 
-fn order_section(found: Correlation) -> Text {
+fn order_section(found: Correlation, group_names: [Text]) -> Text {
   alignment = found.alignment
   var rows: List<List<Text>> = [["Group", "Lies above", "Lowest score", "Beds"]]
   for group, beds in reverse alignment.groups {
     rows.push([
-      group_name(group),
-      list_or_dash(lies_above(alignment, group).map(group_name)),
+      group_names[group],
+      list_or_dash(lies_above(alignment, group).map(lower => group_names[lower])),
       score_text(found.old_results.scores.weakest(beds, beds)?.score),
       beds.map(bed => alignment.site.beds[bed].label()).join(" = "),
     ])
@@ -97,7 +103,7 @@ fn old_links_section(found: Correlation) -> Text {
   text
 }
 
-fn fossils_section(alignment: Alignment, fossils: [Fossil]) -> Text {
+fn fossils_section(alignment: Alignment, group_names: [Text], fossils: [Fossil]) -> Text {
   var rows: List<List<Text>> = [["Fossil", "Gully", "Height", "Bed below", "Bed above"]]
   for fossil in fossils {
     beds = bracket(alignment.site, fossil)
@@ -105,11 +111,11 @@ fn fossils_section(alignment: Alignment, fossils: [Fossil]) -> Text {
       fossil.name,
       fossil.gully,
       "{fossil.height.text().without_trailing_zeros()} m",
-      bed_and_group(alignment, beds.below),
-      bed_and_group(alignment, beds.above),
+      bed_and_group(alignment, group_names, beds.below),
+      bed_and_group(alignment, group_names, beds.above),
     ]
     if beds.within is not none {
-      row.push("within {bed_and_group(alignment, beds.within)}")
+      row.push("within {bed_and_group(alignment, group_names, beds.within)}")
     } else if beds.below is none and beds.above is none {
       row.push("no beds are logged in this gully")
     }
@@ -134,9 +140,11 @@ fn dates_section(site: Site, verdicts: [Verdict]) -> Text {
   text
 }
 
-fn group_ages_section(site: Site, group_ages: [Limits]) -> Text {
+fn group_ages_section(site: Site, group_names: [Text], group_ages: [Limits]) -> Text {
   var rows: List<List<Text>> = [["Group", "At least", "At most"]]
-  for group, limits in reverse group_ages { rows.push(limits_row(site, group_name(group), limits)) }
+  for group, limits in reverse group_ages {
+    rows.push(limits_row(site, group_names[group], limits))
+  }
 
   line("Group ages") + indented_table(rows)
 }
@@ -208,16 +216,15 @@ fn climb_text(site: Site, climb: Climb) -> Text {
   text
 }
 
-fn bed_and_group(alignment: Alignment, found: BedId?) -> Text {
+fn bed_and_group(alignment: Alignment, group_names: [Text], found: BedId?) -> Text {
   bed = found else return "-"
-  "{alignment.site.beds[bed].label()} ({group_name(alignment.group_of[bed])})"
+  "{alignment.site.beds[bed].label()} ({group_names[alignment.group_of[bed]]})"
 }
 
 fn link_text(site: Site, link: Link) -> Text {
   "{site.beds[link.a].label()} = {site.beds[link.b].label()}"
 }
 
-fn group_name(group: GroupId) -> Text { "G{group + 1}" }
 fn age_text(age: Age) -> Text { age.text().without_trailing_zeros() }
 fn score_text(score: Score?) -> Text { score?.to_fixed(3) else "-" }
 

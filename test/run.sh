@@ -7,6 +7,10 @@ example=$(dirname "$0")/../example
   --dates "$example/dates.csv" > out
 diff "$example/report.txt" out
 
+"$PROGRAM" "$example/beds.csv" --fossils "$example/fossils.csv" --pins "$example/pins.csv" \
+  --dates "$example/dates.csv" --names "$example/names.csv" > out
+diff "$example/named_report.txt" out
+
 # A report that can't be written isn't taken for a finished one.
 if [ -w /dev/full ]; then
   code=0
