@@ -64,6 +64,7 @@
 - Ages print without trailing zeros. A fossil in a gully with no logged beds has no limits.
 - A bed may be given several names, and a row may repeat. A repeated name keeps its first place.
 - A named group also keeps its number, in brackets, if its name could be taken for another group's. That
-  covers a name that two groups share, and a name such as "G2" while an unnamed group goes by that number.
+  covers a name that two groups share, a name such as "G2" while an unnamed group goes by that number,
+  and one written as "KBS = H2" or "KBS (G1)" while those are another group's names and number.
 - Names that differ only in characters that don't show are different names, so two groups can look alike.
   "-" is a name like any other, though under "Lies above" it reads as none.

@@ -599,6 +599,27 @@ test "the group ages go by name too" {
     """
 }
 
+test "one name on two groups doesn't put a tuff above itself" {
+  fossils = "fossil,gully,height\nJaw,Baobab,2"
+  names = "gully,bed,name\nAloe,A1,KBS\nBaobab,B2,KBS"
+  expect report_with(two_groups, [("fossils", fossils), ("names", names)]) == """
+    3 beds in 2 gullies, matched at a threshold of 0.92
+    Oxides: Al2O3, CaO, Fe2O3
+
+    Shared bed order, from the top down
+      Group     Lies above  Lowest score  Beds
+      KBS (G2)  KBS (G1)    -             Baobab/B2
+      KBS (G1)  -           1.000         Aloe/A1 = Baobab/B1
+
+    Old links: 1 kept, 0 rejected
+
+    Fossils
+      Fossil  Gully   Height  Bed below             Bed above
+      Jaw     Baobab  2 m     Baobab/B1 (KBS (G1))  Baobab/B2 (KBS (G2))
+
+    """
+}
+
 test "a mistake in the names exits with 1, and names the sheet" {
   (row, problem) = each(
     ("A,A9,KBS", "there's no bed A/A9"),
