@@ -2,7 +2,7 @@ import random { Rng }
 import sim
 import system { FakeDisk, FakeEnv, FakeLog, FakeStdout }
 import ./old_module { Comparison, OldModule }
-import ./printed { expect_true_report }
+import ./printed { expect_only_renamed, expect_true_report }
 import ./site { Analysis }
 import ./surveys { Survey }
 
@@ -705,7 +705,10 @@ fn report_on(survey: Survey) -> Text {
   Fs.files["pins"] = survey.pins_sheet().into_bytes()
   Fs.files["fossils"] = survey.fossils_sheet().into_bytes()
   Fs.files["dates"] = survey.dates_sheet().into_bytes()
-  Env.arguments = ["beds", "--pins", "pins", "--fossils", "fossils", "--dates", "dates"]
+  Fs.files["names"] = survey.names_sheet().into_bytes()
+  Env.arguments = [
+    "beds", "--pins", "pins", "--fossils", "fossils", "--dates", "dates", "--names", "names",
+  ]
   Stdout.out.clear()
   with OldModule = survey { expect main() == 0 }
   Stdout.out.utf8_lossy()
@@ -722,4 +725,10 @@ test "dates only add to the end of the report" (seed: u32) {
   survey = Survey.drawn(edit rng)
   before_dates = report_on(survey).cut_text("\nDates: ").0
   expect before_dates == report_on(Survey { ..survey, dates: [] })
+}
+
+test "names change nothing but what the groups are called, and do so throughout" (seed: u32) {
+  var rng = random.new(seed)
+  survey = Survey.drawn(edit rng)
+  expect_only_renamed(report_on(survey), report_on(Survey { ..survey, names: [] }))
 }

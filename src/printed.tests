@@ -5,12 +5,13 @@ import ./surveys { Dating, Find, Pair, Survey, in_millions, threshold_percent }
 type Reading {
   survey: Survey,
   level_of: List<Int>,
+  called: Map<Int, Text>,  // by level
   counted_percents: Map<Pair, Int>,
   at_least_as_old: List<Pair>,  // `a` is in the group of `b`, or below it in its gully
 }
 
 pub fn expect_true_report(report: Str, survey: Survey) {
-  rows = section(report, "Shared bed order")[2..].map(cells).reversed()
+  rows = groups_from_bottom(report)
   reading = read_groups(rows, survey)
   reading.expect_evidence()
   reading.expect_columns(rows)
@@ -22,6 +23,25 @@ pub fn expect_true_report(report: Str, survey: Survey) {
 
   gully_count = Set.of(survey.beds.map(bed => bed.gully)).size
   expect report.words().filter_map(word => word.to_int())[..2] == [survey.beds.size, gully_count]
+}
+
+// Expects the reports to match line for line, but for padding and what the groups are called.
+pub fn expect_only_renamed(named: Str, numbered: Str) {
+  var renames = Map<Text, Text>()
+  for at, row in groups_from_bottom(named) { renames["G{at + 1}"] = row[0] }
+
+  expect named.lines().map(line => line.words().list().join(" "))
+    == numbered.lines().map(line => line.words().map(word => renamed(word, renames)).join(" "))
+}
+
+fn renamed(word: Str, renames: Map<Text, Text>) -> Text {
+  number = word.trim_chars(ascii_set("(),"))
+  name = renames.get(number) else return word
+  word.replace(number, name)
+}
+
+fn groups_from_bottom(report: Str) -> List<List<Text>> {
+  section(report, "Shared bed order")[2..].map(cells).reversed()
 }
 
 fn section(report: Str, title: Str) -> List<Text> {
@@ -61,7 +81,36 @@ fn read_groups(rows: [List<Text>], survey: Survey) -> Reading {
     }
   }
 
-  Reading { survey, level_of, counted_percents: survey.counted_percents(), at_least_as_old }
+  called = Map.of(level_of, level => (level, expected_name(level, level_of, survey)))
+  Reading { survey, level_of, called, counted_percents: survey.counted_percents(), at_least_as_old }
+}
+
+fn names_at(level: Int, level_of: [Int], survey: Survey) -> List<Text> {
+  var names = List<Text>()
+  for tuff in survey.names {
+    if level_of[tuff.bed] == level { names.push_unique(tuff.name) }
+  }
+
+  names
+}
+
+// The slow model of naming. It compares the group with the group of every other bed.
+fn expected_name(level: Int, level_of: [Int], survey: Survey) -> Text {
+  names = names_at(level, level_of, survey)
+  if names.is_empty() { return "G{level}" }
+
+  (short, long) = (names.join(" = "), "{names.join(" = ")} (G{level})")
+  for other in level_of {
+    if other == level { continue }
+    others = names_at(other, level_of, survey)
+    other_short = if others.is_empty() { "G{other}" } else { others.join(" = ") }
+    for text in names + [short, long] {
+      if text == other_short or others.has(text) { return long }
+      if not others.is_empty() and text == "{other_short} (G{other})" { return long }
+    }
+  }
+
+  short
 }
 
 fn Reading.beds_where(self, is_wanted: fn(Size) -> Bool) -> List<Size> {
@@ -106,6 +155,9 @@ fn Reading.expect_evidence(self) {
 }
 
 fn Reading.expect_columns(self, rows: [List<Text>]) {
+  // No two groups read as one, so none seems to lie above itself.
+  expect Set.of(rows.map(row => row[0])).size == rows.size
+
   for at, row in rows {
     level = at + 1
     members = @beds_where(bed => @level_of[bed] == level)
@@ -114,10 +166,10 @@ fn Reading.expect_columns(self, rows: [List<Text>]) {
     lies_above: Text = if beneath.is_empty() {
       "-"
     } else {
-      beneath.map(each => "G{each}").join(", ")
+      beneath.map(each => @called[each]).join(", ")
     }
 
-    expect row[..3] == ["G{level}", lies_above, score_text(@lowest_percent(level, level))]
+    expect row[..3] == [@called[level], lies_above, score_text(@lowest_percent(level, level))]
   }
 }
 
@@ -205,7 +257,7 @@ fn Reading.expect_unlike(self, sentence: Str, link: Pair) {
 
 fn Reading.bed_text(self, found: Size?) -> Text {
   bed = found else return "-"
-  "{@survey.beds[bed].label()} (G{@level_of[bed]})"
+  "{@survey.beds[bed].label()} ({@called[@level_of[bed]]})"
 }
 
 fn Reading.expect_fossils(self, lines: [Text]) {
@@ -329,7 +381,8 @@ fn Reading.expect_ages(self, group_lines: [Text], fossil_lines: [Text], kept: [D
   at_most = @limit_texts(kept, range => range.high)
   expect group_lines.size == 2 + Set.of(@level_of).size
   for bed, level in @level_of {
-    expect cells(group_lines[group_lines.size - level]) == ["G{level}", at_least[bed], at_most[bed]]
+    expect cells(group_lines[group_lines.size - level])
+      == [@called[level], at_least[bed], at_most[bed]]
   }
 
   expect fossil_lines.size == if @survey.fossils.is_empty() { 0 } else { 2 + @survey.fossils.size }

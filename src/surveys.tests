@@ -19,6 +19,9 @@ pub data Dating { bed: Size, age: Int, error: Int }
 
 pub fn in_millions(quarters: Int) -> Text { "{F64(quarters) / 4.0}" }
 
+// `bed` is a position in `Survey.beds`.
+pub data Tuff { bed: Size, name: Text }
+
 pub data Survey {
   beds: List<Find>,
   fossils: List<Find>,
@@ -27,6 +30,7 @@ pub data Survey {
   percents: Map<Pair, Int> = Map(),  // each score, both ways round
   links: List<Pair> = [],            // the old module's, from the earlier gully to the later
   dates: List<Dating> = [],
+  names: List<Tuff> = [],
 }
 
 pub const threshold_percent = 92
@@ -60,7 +64,18 @@ pub fn Survey.drawn(edit rng: Rng) -> Survey {
   var survey = Survey { beds, fossils, pins, measured: drawn_oxides(beds.size, edit rng) }
   survey.add_scores(edit rng)
   survey.dates = drawn_dates(beds, edit rng)
+  survey.names = drawn_names(beds.size, edit rng)
   survey
+}
+
+// Names repeat, within groups and between them, and some look like what the report writes itself.
+fn drawn_names(bed_count: Size, edit rng: Rng) -> List<Tuff> {
+  usual: List<Text> = ["KBS", "kbs", "H2", "Lower Okote", "Kar\u{ee}", "Chari", "Ileret", "Moiti"]
+  confusing: List<Text> = ["G1", "G2", "G3", "KBS = H2", "KBS (G1)", "KBS (G2)"]
+  pool = if rng.chance(0.5) { usual } else { usual[..3] + confusing }
+  List.filled_by(rng.below(10), _ => {
+    Tuff { bed: rng.below(bed_count), name: pool[rng.below(pool.size)] }
+  })
 }
 
 // Lower beds tend to be older. With so few ages, many ranges tie, just touch or reach below 0.
@@ -150,6 +165,11 @@ pub fn Survey.dates_sheet(self) -> Text {
   }
 
   sheet
+}
+
+pub fn Survey.names_sheet(self) -> Text {
+  "gully,bed,name\n"
+    + @names.map(each => "{@beds[each.bed].gully},{@beds[each.bed].name},{each.name}\n").join("")
 }
 
 pub Survey is OldModule {
