@@ -122,7 +122,7 @@ def check_against_truth(report, analyses):
     assert len(matched & true) >= 0.99 * len(true)
 
 
-def run_with_dates(analyses, dates, fossil_beds):
+def run_with_dates(analyses, dates, fossil_beds, *options):
     """Each date has an error of 2, and each fossil lies just above its bed."""
     with open("dates.csv", "w") as sheet:
         print("gully,bed,age,error", file=sheet)
@@ -132,7 +132,7 @@ def run_with_dates(analyses, dates, fossil_beds):
         print("fossil,gully,height", file=sheet)
         for at, bed in enumerate(fossil_beds):
             print(f"f{at},{bed}.5".replace("/", ","), file=sheet)
-    return run(analyses, [], "--dates", "dates.csv", "--fossils", "fossils.csv")
+    return run(analyses, [], "--dates", "dates.csv", "--fossils", "fossils.csv", *options)
 
 
 def rows_of(table):
@@ -184,6 +184,24 @@ def check_ages(report, gullies, dates, fossil_beds):
     ]
 
 
+def write_names(names):
+    with open("names.csv", "w") as sheet:
+        print("gully,bed,name", file=sheet)
+        for bed, name in names.items():
+            print(*bed.split("/"), name, sep=",", file=sheet)
+
+
+def check_names(named_report, report, groups, names):
+    given = [list(dict.fromkeys(name for bed, name in names.items() if bed in group)) for group in map(set, groups)]
+    called = {}
+    for number, own in enumerate(given, 1):
+        is_shared = sum(not set(own).isdisjoint(other) for other in given) > 1
+        called[f"G{number}"] = " = ".join(own) + (f" (G{number})" if is_shared else "")
+
+    renamed = re.sub(r"\bG\d+", lambda number: called[number[0]], report)
+    assert re.sub("  +", "  ", named_report) == re.sub("  +", "  ", renamed)
+
+
 def main():
     gullies = make_gullies()
     analyses = {bed: analysis for gully in gullies for bed, analysis in gully.items()}
@@ -200,6 +218,12 @@ def main():
     dated_report = run_with_dates(analyses, dates, fossil_beds)
     assert dated_report.startswith(report + "\nFossils\n")
     check_ages(dated_report, gullies, dates, fossil_beds)
+
+    # Every bed is named for its eruption, so a wrong match gives a group two names, or splits a name.
+    names = {bed: f"Tuff {eruption_of(bed)}" for bed in analyses}
+    write_names(names)
+    named_report = run_with_dates(analyses, dates, fossil_beds, "--names", "names.csv")
+    check_names(named_report, dated_report, groups_from_bottom(report), names)
 
     # Random pins fight the chemistry, and each other.
     pins = [tuple(rng.sample(list(analyses), 2)) for _ in range(200)]
