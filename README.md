@@ -75,6 +75,7 @@ those of "Aloe". Check the count of gullies on the report's first line.
 | `--fossils` | `fossil`, `gully`, `height` |
 | `--pins` | `gully_a`, `bed_a`, `gully_b`, `bed_b`. Put the surest first: where pins conflict, the earlier ones are kept. |
 | `--dates` | `gully`, `bed`, `age`, `error`. Both numbers are required, in millions of years from 0 to 5000, with at most six decimals. A bed may have several dates. Put the surest first. |
+| `--names` | `gully`, `bed`, `name`. Each row says what you call that bed. A name can't be blank or hold a comma. |
 
 The oxides are the columns headed SiO2, TiO2, Al2O3, Fe2O3, FeO, MnO, MgO, CaO, Na2O, K2O, P2O5, Cl or
 F. `--oxides Zr,Nb,CaO` replaces that list, and each of its names has to have a column. Either list
@@ -88,6 +89,29 @@ one group to another, **the rocks don't say which is older,** whatever their num
 
 The exit code is 0 for a report, even one with conflicting pins or dates. It's 1 for a mistake in a
 sheet, 2 for a wrong option or an unreadable file, 3 if output was lost, and 4 if the old module failed.
+
+## Calling the groups by name
+
+A group that holds a named bed goes by that name wherever the report would give its number. The other
+groups keep their numbers. Adding `--names example/names.csv` to the command above gives:
+
+```text
+Shared bed order, from the top down
+  Group         Lies above             Lowest score  Beds
+  Chari         KBS, Morutot Tuff, G4  0.985         Aloe/A3 = Baobab/B3 = Croton/C3
+  G4            Morutot Tuff           -             Croton/C2
+  Morutot Tuff  KBS                    0.991         Baobab/B2 = Croton/C1
+  KBS           G1                     0.992         Aloe/A2 = Baobab/B1
+  G1            -                      -             Aloe/A1
+```
+
+A name is printed as you wrote it, without the spaces at its ends, and case matters. A group whose beds
+have several names shows each once, in the sheet's order, as in `KBS = H2`.
+
+**Names never change a match,** a count or an age, so giving two beds one name doesn't match them. If
+they end up in different groups, each keeps its number too, as in `KBS (G1)` and `KBS (G3)`. Pin the
+beds if they're one ash. A group that you name `G2` keeps its own number in the same way, if another
+group goes by G2.
 
 ## How beds are matched
 
@@ -131,8 +155,8 @@ that sets it, and "-" means that there's none.
 
 ## What's proved
 
-These hold whatever scores Python returns. They start from the beds, pins, fossils and dates as they
-were read, and stop at the values that are handed on to be printed.
+These hold whatever scores Python returns. They start from the beds, pins, fossils, dates and names
+as they were read, and stop at the values that are handed on to be printed.
 
 - **The order.** Every logged bed is in exactly one group, a group holds at most one bed from each
   gully, and a bed that's lower in a gully is lower in the shared order. The same beds make the same
@@ -168,15 +192,22 @@ were read, and stop at the values that are handed on to be printed.
 - **Ages.** The ages within a group's or a fossil's limits are exactly those that it could have, given
   the kept dates and the shared order. "At least" never exceeds "At most". A group's limit names the
   bed of the first kept date that sets it.
+- **Names.** A group with named beds goes by exactly their names, each once, with or without its number
+  after them. It has the number if another group has one of those names. Any other group goes by its
+  number alone. No two groups go by the same text, though characters that don't show can make two look
+  alike.
 
 ## What's only tested
 
 - Reading the sheets, passing each score and link from Python to the right pair of beds, and wording
   the report. Generated surveys of up to 40 beds, with patchy analyses and missing and tied scores,
   go through the whole command, and a separate reader checks the groups, columns, counts, reasons,
-  fossils, dates and ages that it prints. The groups, counts, reasons, dates and ages are also checked
-  on a site of 2,000 beds.
+  fossils, dates, ages and names that it prints. The groups, counts, reasons, dates, ages and names are
+  also checked on a site of 2,000 beds.
 - That dates only add to the end of the report.
+- That names change nothing but what the groups are called, and that a group is called the same in every
+  part of the report.
+- That a group's names are in the sheet's order, and that its number is added only where it's needed.
 - That the kept dates are handed on in the sheet's order, which settles ties, and that a fossil's limit
   names the same bed as its group's does.
 - That a column which isn't used changes nothing but the "Not used" line, and never reaches Python.
