@@ -155,47 +155,50 @@ that sets it, and "-" means that there's none.
 
 ## What's proved
 
-These hold whatever scores Python returns. They start from the beds, pins, fossils, dates and names
-as they were read, and stop at the values that are handed on to be printed.
+These hold whatever scores Python returns. Reading the sheets and printing the report are only tested.
+
+**It isn't proved that a match is right, or the best one.** An ash that's found in many gullies can
+take a bed away from a closer match. The reasons and ages below are true of the matches that were made.
 
 - **The order.** Every logged bed is in exactly one group, a group holds at most one bed from each
-  gully, and a bed that's lower in a gully is lower in the shared order. The same beds make the same
-  site to search, in whatever order they were logged.
-- **Labels.** No two beds have the same gully/bed label. Labels that differ only in characters that
-  don't show can still look alike.
-- **The search never proposes a loop,** when it keeps a pin, merges or splits groups or refits a gully,
-  even if a refit reaches its limit of 64 partial fits. That the graph library then agrees that there's
-  no loop is only tested. If it didn't, the program would stop without a report.
-- **Pins.** The pins listed as conflicting are exactly those that the final alignment doesn't keep,
-  so the two counts are right. A pin is listed only if no alignment at all could keep it together with
-  the pins kept before it.
-- **Enough oxides.** Every score that's used rests on enough oxides, and the step that drops the others
-  changes none that does. "Score" below means one that's used.
+  gully, and a bed that's lower in a gully is lower in the shared order. The search starts from the
+  same list of beds, whatever the order of your rows.
+- **No loops.** No step of the search proposes a match that would put a bed above itself. That the
+  library which sorts the groups then agrees is only tested. If it didn't, the program would stop
+  without a report.
+- **Pins.** The pins listed as conflicting are exactly those whose beds end up in different groups,
+  so the two counts are right. A pin is listed only if there's no way to keep it together with the
+  pins kept before it.
+- **Enough oxides.** A score is used, unchanged, exactly when enough oxides were measured in both beds.
+  That doesn't mean that the old module compared them all. The stand-in skips an oxide that's zero in
+  both beds, so a score can still rest on just one. "Score" below means one that's used.
 - **Old links.** The rejected links are exactly the old links whose beds end up in different groups,
   so those two counts are right too.
 - **Reasons.** A chain such as "X is below Y = Z" leads from one end of its pin or link to the other.
-  Each "is below" is true within one gully, and each "=" is true of the final alignment. A link is
-  rejected for a low score only if the gullies don't order its two groups. The pair that's named then
-  has a bed from each, and its score is below the threshold. A link is rejected for too few oxides
-  exactly when its beds are apart and have too few, and both numbers in that reason are right.
+  Each "is below" is true within one gully, and each "=" joins two beds of one group. A link is
+  rejected for a low score only if neither of its two groups is known to be older. The pair that's
+  named then has a bed from each, and its score is below the threshold. A link is rejected for too few
+  oxides exactly when its beds are apart and have too few, and both numbers in that reason are right.
 - **Matches.** Any two beds in a group are connected, within that group, by a chain of kept pins and
   scores from the threshold up. Other pairs in the group may score lower, or have no score.
 - **Alike groups.** If two groups have a score between them, and none below the threshold, they're
-  left apart only where the gullies show that one is older.
+  left apart only where the gullies and the other matches make one of them older.
 - **Columns.** "Lies above" has exactly the groups of the next bed down in each of a group's gullies.
-  The function behind "Lowest score" finds the lowest score among the beds that it's given.
+  "Lowest score" is the lowest among a set of beds. That it's given the group's beds is only tested.
 - **Fossils.** The beds named below and above a fossil are the nearest in its gully, and one is named
   whenever there is one. A fossil is within a bed exactly when that bed is at its height, in its gully.
 - **Dates.** Each date is either kept or conflicting, and the kept ones can all be true at once. A
-  conflict names the first date kept before it that it can't be true with. Its reason is true of the
-  two beds, and a chain leads up from the one that was dated as the younger.
+  conflict names the first date kept before it that it can't be true with, and its reason is true of
+  the two beds. If the reason is a chain, it leads up from the bed that was dated as the younger.
 - **Ages.** The ages within a group's or a fossil's limits are exactly those that it could have, given
-  the kept dates and the shared order. "At least" never exceeds "At most". A group's limit names the
-  bed of the first kept date that sets it.
+  the kept dates and which groups lie above which. "At least" never exceeds "At most". A group's limit
+  names a bed whose kept date sets it.
 - **Names.** A group with named beds goes by exactly their names, each once, with or without its number
   after them. It has the number if another group has one of those names. Any other group goes by its
-  number alone. No two groups go by the same text, though characters that don't show can make two look
-  alike.
+  number alone.
+- **Telling them apart.** No two beds have the same gully/bed label, and no two groups go by the same
+  text. Two can still look alike in the report, if they differ only in characters that don't show, in
+  the kind of space, or in how an accent was typed.
 
 ## What's only tested
 
@@ -215,8 +218,8 @@ as they were read, and stop at the values that are handed on to be printed.
 - That the "=" in a pin's conflict comes from earlier pins, and not from chemistry.
 - That the order of the beds' rows doesn't change the printed report.
 - That the search ends, and that nothing else crashes, such as an index that's out of range.
-- A refit is compared with every placement on small sites. At its limit it can miss the best fit, and
-  a test shows that the search then keeps the better one that it had.
+- A refit is compared with every placement on small sites. It carries at most 64 partial fits, so it
+  can miss the best one, and a test shows that the search then keeps the better fit that it had.
 - The search's quality is compared with trying every alignment on small sites, and with the known
   truth on made-up sites of up to 2,000 beds. The smaller ones are tried with true pins too. It hasn't
   been tried on real field data.
