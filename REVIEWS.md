@@ -76,3 +76,79 @@ above". Should these keep their numbers, or be refused?
 
 **7. A mistyped gully matches the real one.** A bed typed as Aleo/4, at 4 m, is called the same ash as
 Aloe/1, at 1 m. README.md warns of this, and the owner has already accepted it.
+
+## 2027-01-08, second review, at 8784f0e
+
+**One small bug found.** This review looked where the first didn't, and its cases for the owner are
+numbered on from those above.
+
+### What was tried
+
+- 1,500 sites made from a known answer, with true pins, blank beds and patchy analyses. Turning every
+  gully upside down, or reversing the columns or the pins, never changed a group. Renaming the gullies
+  did on 13, as NOTES.md allows. Three gained a little less than the truth, as README.md allows. Where
+  each ash had chemistry of its own, none was mixed up with another.
+- The example's five sheets cut short at every byte, and damaged in 4,000 random ways. Nothing
+  panicked, and no escape code reached the output. Also 13 pairs of alike gully names, and 43 ways to
+  write a number.
+- The call to Python: another ashmatch.py in the working folder, a wrong or empty environment, closed
+  streams, a missing main.foreign, and 16 runs at once. In a scratch copy, 16 changed old modules
+  printed, exited, edited their input or gave odd answers. Each gave a report or exit code 4. A link
+  that a module returns twice is counted twice, but the stand-in never does that.
+- 16 large sites, mostly of 2,000 beds, with thresholds down to 0, 20,000 pins, false pins, a name on
+  every bed, drifting chemistry, or half of the gullies upside down. The slowest took 34 s, with every
+  bed alike, which is within README.md's figures.
+
+### Bug
+
+**A missing space makes two gullies of one, and a fossil's age limit is turned round.**
+
+```text
+gully,bed,height,SiO2,CaO,FeO
+Area 103,T1,1,70,1,2
+Area 103,T2,2,60,3,6
+Area103,T3,3,70,1,2
+```
+
+Add `--fossils` with the row `jaw,Area 103,2.5`, and `--dates` with `Area103,T3,1.5,0.01`.
+
+- **The right answer** is to refuse the sheet, with exit code 1. NOTES.md says that "gully names that
+  differ only in case, spacing or characters that don't show are refused", and these differ only by a
+  space. The same row with two spaces is refused.
+- **The program** exits with 0, counts "2 gullies", and prints `Area 103/T1 = Area103/T3`, below T2. It
+  says that the jaw is **at most 1.51 Ma**. With the space put back, the jaw is **at least 1.49 Ma**.
+
+`Aloe-N` and `Aloe - N` are taken for two gullies too, as are `Area 103` and the same with a zero-width
+space in place of its space. A fossil in `Area103`, when all the beds are in `Area 103`, is listed with
+"no beds are logged in this gully".
+
+It's small because README.md warns that a mistyped name makes a new gully. Also, a test keeps `1 11`,
+`11 1` and `111` apart on purpose, so NOTES.md may promise more than was meant.
+
+### For the owner to decide, worst first
+
+**8. Iron isn't compared if one lab gives FeO and another gives Fe2O3.**
+
+```text
+gully,bed,height,SiO2,Al2O3,CaO,FeO,Fe2O3
+A,1,1,72,11,0.5,2.0,
+B,twin,1,72,11,0.49,,2.22
+B,other,2,72,11,0.5,,6.0
+```
+
+B/twin has the same iron as A/1, and B/other has 2.7 times as much. A/1 is matched to B/other at 1.000,
+and the "Oxides" line lists both FeO and Fe2O3, as if iron had counted. Should README.md say to convert
+to one of them first, or should the report warn?
+
+**9. A tie gives a fossil a tight age, with no sign of the other.** Give A/old, A/young and B/x the
+same analysis, as a reworked ash might have. Date the first two at 1.9 ± 0.01 and 1.5 ± 0.01, and put a
+fossil in B/x. It's given 1.89 to 1.91 Ma, with a score of 1.000 and no rejected link, though 1.5 Ma
+fits just as well. NOTES.md says how ties are broken. Should the report name a close runner-up?
+
+**10. One trace oxide can part identical beds.** Two beds agree exactly in nine oxides, and have 0 and
+0.01 of P2O5. The stand-in scores that 0.900, so they're left apart, with no old link to show the near
+miss. Should the default list hold oxides that are often near the limit of detection?
+
+**11. Fossils with one name can be mixed up under "Fossil ages".** Two fossils may both be called
+`tooth`, and that table gives neither gully nor height. Only the order of the rows says which age is
+whose. Should it repeat those columns?
