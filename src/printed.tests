@@ -16,6 +16,7 @@ pub fn expect_true_report(report: Str, survey: Survey) {
   reading.expect_evidence()
   reading.expect_columns(rows)
   reading.expect_pins(section(report, "Pins"))
+  reading.expect_doubts(section(report, "Matches to check"))
   reading.expect_links(section(report, "Old links"))
   reading.expect_fossils(section(report, "Fossils"))
   kept = reading.expect_dates(section(report, "Dates"))
@@ -221,6 +222,39 @@ fn Reading.expect_pins(self, lines: [Text]) {
     expect lines[0] == "Pins: {kept} kept, {conflicting} conflicting"
     expect lines.size == 1 + 2 * conflicting
   }
+}
+
+// The slow model of doubt. It compares each of a bed's scores outside its group with each inside.
+fn Reading.expect_doubts(self, lines: [Text]) {
+  beds = @survey.beds
+  in_order = @beds_where(_ => true).sorted_by(bed => (beds[bed].gully[..], beds[bed].height))
+  kept_pins = @survey.pins.filter(pin => @level_of[pin.a] == @level_of[pin.b])
+  var expected = List<Text>()
+  for bed in in_order {
+    if @level_of.count(level => level == @level_of[bed]) == 1 { continue }
+    if kept_pins.any(pin => pin.a == bed or pin.b == bed) { continue }
+
+    var inside = List<Int>(), outside = List<(Size, Int)>()
+    for other in in_order {
+      percent = @counted_percents.get(Pair { a: bed, b: other }) else continue
+      if @level_of[other] == @level_of[bed] {
+        inside.push(percent)
+      } else {
+        outside.push((other, percent))
+      }
+    }
+
+    rivals = outside.filter(((_, percent)) => inside.all(own => percent >= own))
+    (rival, highest) =
+      rivals.first_where(((_, percent)) => rivals.all(each => percent >= each.1)) else continue
+    expected.push(
+      "{beds[bed].label()} scores {score_text(highest)} with {beds[rival].label()}, "
+        + "and at best {score_text(inside.max())} in its own group"
+    )
+  }
+
+  if not expected.is_empty() { expected.insert(0, "Matches to check: {expected.size}") }
+  expect lines == expected
 }
 
 fn Reading.expect_links(self, lines: [Text]) {
