@@ -25,6 +25,9 @@
 12. Dates never change a match, or anything else that the report says without them.
 13. Names never change a match, a count or an age.
 14. A group goes by the same name in every part of the report.
+15. A bed is listed to check exactly when it shares a group, no kept pin names it, and it scores at least
+    as high with some bed outside the group as with every bed in it. Its line is true, and listing it
+    changes no match.
 
 ## Other rules
 - A bed has one height and no thickness. Two beds of a gully can't share a height or a name.
@@ -48,6 +51,8 @@
 - Two beds that the old module gives no score count neither for nor against a group. Only a pin can
   match a bed that has fewer oxides than are needed.
 - A group may hold a pair that scores below the threshold, if its other pairs outweigh that.
+- A kept pin takes both of its beds off "Matches to check", even if it pins a bed to itself. A conflicting
+  pin takes neither off. A pinned bed can still be named as another's outside bed.
 - Scores print with three decimals. Where a reason's low score wouldn't then read as below the
   threshold, it says "which scores just under 0.92", with the threshold as the first line gives it.
 - A fossil at a bed's own height is reported as within it, and bracketed by the beds on either side.

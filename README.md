@@ -2,8 +2,8 @@
 
 Matches volcanic ash beds across many gullies, so that no bed ends up above itself. It keeps the
 chemical scores of an older Python module that matched gullies in pairs, and prints one shared bed
-order, the old links that it rejected, and the beds that bracket each fossil. Given dates for a few
-beds, it also limits the age of each group and fossil.
+order, the matches to check, the old links that it rejected, and the beds that bracket each fossil.
+Given dates for a few beds, it also limits the age of each group and fossil.
 
 **legacy/ashmatch.py is a stand-in,** since the camp's own module wasn't supplied. To use the real
 one, put it in that file's place and adjust the two calls in src/old_module.py. Its scores have to
@@ -133,6 +133,28 @@ the search starts, so even one that it already keeps can change other close matc
 400 beds in 20 gullies take 0.2 s, 2,000 in 50 take 3 s, and 5,000 in 100 take 20 s and 200 MB. If
 every bed looks like every other, 2,000 can take a minute, and so can 5,000 with patchy analyses.
 Each pair of gullies is scored separately, so 2,000 beds spread over 1,000 gullies take 30 s.
+
+## Matches to check
+
+An ash that's found in many gullies can take a bed away from a closer match, and two matches can tie.
+Chemistry can't always settle this, so the report says where it happened, just before "Old links":
+
+```text
+Matches to check: 1
+  B/old scores 1.000 with A/old, and at best 0.951 in its own group
+```
+
+A bed is listed if it shares a group, and scores at least as high with some bed outside the group as
+with every bed in it. Only scores that rest on enough oxides count, and they're compared unrounded. The
+line names the outside bed that scores highest. Ties, and the lines, go by gully name and then from the
+bottom up. With nothing to list, this part is left out.
+
+**A pin settles such a bed.** Pin it to the bed that you know it matches, in its group or outside it. A
+bed that a kept pin names isn't listed.
+
+**A match that isn't listed can still be wrong.** The true match may score a little lower, have too few
+oxides or not be logged at all. Two beds that are most like each other can also be in the wrong group
+together.
 
 ## How ages are found
 

@@ -1,5 +1,6 @@
 // Settles the pins, builds the alignment and judges the old links against it.
 import ./alignment { Alignment }
+import ./doubts { Doubt }
 import ./old_links { Rejection }
 import ./pins { Conflict, are_settled, keeps_as_many, settle, stay_settled }
 import ./scores { OldResults, ScoredLink }
@@ -12,6 +13,7 @@ pub data Correlation {
   conflicts: List<Conflict>,
   old_results: OldResults,
   rejections: List<Rejection>,
+  doubts: List<Doubt>,
 }
 
 pub fn correlate(site: Frozen<Site>, pins: [Link], take old_results: OldResults) -> Correlation {
@@ -59,5 +61,6 @@ pub fn correlate(site: Frozen<Site>, pins: [Link], take old_results: OldResults)
   alignment = search.align(pinned.alignment, old_results.scores)
   proof stay_settled(pins, pinned.alignment, alignment, pinned.conflicts)
   rejections = old_links.rejected(alignment, old_results.scores, old_results.links)
-  Correlation { alignment, pins, conflicts: pinned.conflicts, old_results, rejections }
+  doubts = doubts.find(alignment, old_results.scores, pins)
+  Correlation { alignment, pins, conflicts: pinned.conflicts, old_results, rejections, doubts }
 }

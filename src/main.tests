@@ -715,6 +715,17 @@ test "a tie is listed to check, unless a kept pin names the bed" {
     """
 }
 
+test "a pin settles a doubtful match" {
+  pins = "gully_a,bed_a,gully_b,bed_b\nA,old,B,old"
+  report = report_with(old_ash_beside_a_widespread_one, [("pins", pins)])
+  expect report.contains("  A/old = B/old\n") and not report.contains("Matches to check")
+}
+
+test "scores that only tie once they're rounded raise no doubt" {
+  report = report_on_beds("gully,bed,height,SiO2\nA,old,1,75\nA,young,2,74.99\nB,x,1,75")
+  expect report.contains("  A/old = B/x\n") and not report.contains("Matches to check")
+}
+
 test "a sheet may have no beds" {
   Env.arguments = ["no-beds"]
   expect main() == 0 and Stdout.out.starts_with("0 beds in 0 gullies")

@@ -23,6 +23,7 @@ pub fn write(
   var sections: List<Text> = [summary(found, unused_columns)]
   if not found.pins.is_empty() { sections.push(pins_section(found)) }
   sections.push(order_section(found, group_names))
+  if not found.doubts.is_empty() { sections.push(doubts_section(found)) }
   sections.push(old_links_section(found))
   if not fossils.is_empty() {
     sections.push(fossils_section(found.alignment, group_names, fossils))
@@ -89,6 +90,18 @@ fn lies_above(alignment: Alignment, group: GroupId) -> List<GroupId> {
   }
 
   Set.of(alignment.next_below(group)).keys().sorted()
+}
+
+fn doubts_section(found: Correlation) -> Text {
+  beds = found.alignment.site.beds
+  var text = line("Matches to check: {found.doubts.size}")
+  for doubt in found.doubts {
+    outside = "{score_text(doubt.with_rival)} with {beds[doubt.rival].label()}"
+    inside = "{score_text(doubt.in_group)} in its own group"
+    text += line("  {beds[doubt.bed].label()} scores {outside}, and at best {inside}")
+  }
+
+  text
 }
 
 fn old_links_section(found: Correlation) -> Text {
