@@ -205,6 +205,9 @@ take a bed away from a closer match. The reasons and ages below are true of the 
   scores from the threshold up. Other pairs in the group may score lower, or have no score.
 - **Alike groups.** If two groups have a score between them, and none below the threshold, they're
   left apart only where the gullies and the other matches make one of them older.
+- **Matches to check.** The beds that are listed are exactly those that the rule above picks, once each
+  and in order. Each line has the bed's highest scores inside and outside its group, and names the first
+  outside bed with that score.
 - **Columns.** "Lies above" has exactly the groups of the next bed down in each of a group's gullies.
   "Lowest score" is the lowest among a set of beds. That it's given the group's beds is only tested.
 - **Fossils.** The beds named below and above a fossil are the nearest in its gully, and one is named

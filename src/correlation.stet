@@ -1,6 +1,6 @@
 // Settles the pins, builds the alignment and judges the old links against it.
 import ./alignment { Alignment }
-import ./doubts { Doubt }
+import ./doubts { Doubt, are_listed }
 import ./old_links { Rejection }
 import ./pins { Conflict, are_settled, keeps_as_many, settle, stay_settled }
 import ./scores { OldResults, ScoredLink }
@@ -56,6 +56,9 @@ pub fn correlate(site: Frozen<Site>, pins: [Link], take old_results: OldResults)
   claim identical(result.old_results, old old_results)
   claim result.old_results.links.size - result.rejections.size
     == result.old_results.links.count(each => result.alignment.matches(each.link.a, each.link.b))
+
+  // The beds to check are exactly the doubtful ones that no kept pin names, and each line is true.
+  claim are_listed(result.doubts, result.alignment, old old_results.scores, pins, site.beds.size)
 
   pinned = settle(site, pins)
   alignment = search.align(pinned.alignment, old_results.scores)
