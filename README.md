@@ -230,8 +230,8 @@ take a bed away from a closer match. The reasons and ages below are true of the 
 - Reading the sheets, passing each score and link from Python to the right pair of beds, and wording
   the report. Generated surveys of up to 40 beds, with patchy analyses and missing and tied scores,
   go through the whole command, and a separate reader checks the groups, columns, counts, reasons,
-  fossils, dates, ages and names that it prints. The groups, counts, reasons, dates, ages and names are
-  also checked on a site of 2,000 beds.
+  matches to check, fossils, dates, ages and names that it prints. All but the columns and the fossils'
+  beds are also checked on a site of 2,000 beds.
 - That dates only add to the end of the report.
 - That names change nothing but what the groups are called, and that a group is called the same in every
   part of the report.

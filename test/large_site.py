@@ -110,6 +110,28 @@ def check_rules(report, gullies, analyses, pins, links):
     check_reasons(report, analyses, level)
 
 
+def check_doubts(report, analyses):
+    """`analyses` is in order of gully and then of height, and there are no pins."""
+    groups = groups_from_bottom(report)
+    level = {bed: at for at, group in enumerate(groups) for bed in group}
+    inside, outside = {}, {}
+    for a, b in itertools.combinations(analyses, 2):
+        if a.split("/")[0] == b.split("/")[0] or len(analyses[a].keys() & analyses[b].keys()) < 3:
+            continue
+        score = ashmatch.similarity(analyses[a], analyses[b])
+        best = inside if level[a] == level[b] else outside
+        for bed, other in (a, b), (b, a):
+            if bed not in best or score > best[bed][0]:
+                best[bed] = score, other
+
+    lines = [
+        f"  {bed} scores {outside[bed][0]:.3f} with {outside[bed][1]}, and at best {inside[bed][0]:.3f} in its own group\n"
+        for bed in analyses
+        if len(groups[level[bed]]) > 1 and bed in outside and outside[bed][0] >= inside[bed][0]
+    ]
+    assert f"\n\nMatches to check: {len(lines)}\n{''.join(lines)}\nOld links: " in report
+
+
 def check_against_truth(report, analyses):
     """Scores can't tell a few of the eruptions apart, so a wrong match may gain more than a true one."""
 
@@ -237,6 +259,7 @@ def main():
     report = run(analyses, [])
     assert " oxides needed\n" in report
     check_rules(report, gullies, analyses, [], list(old_links(gullies)))
+    check_doubts(report, analyses)
 
 
 main()
