@@ -744,6 +744,18 @@ test "two beds that would print alike are a mistake in the sheet" {
   expect Log.lines == ["ashlink: beds: beds in the gullies A/b and A would both print as A/b/x"]
 }
 
+test "a missing space doesn't make two gullies of one" {
+  Fs.files["beds"] = copy """
+    gully,bed,height,SiO2,CaO,FeO
+    Area 103,T1,1,70,1,2
+    Area 103,T2,2,60,3,6
+    Area103,T3,3,70,1,2
+    """.bytes
+  Env.arguments = ["beds"]
+  expect main() == 1 and Stdout.out.is_empty()
+  expect Log.lines == ["ashlink: beds: line 4: the gully Area103 is spelled Area 103 elsewhere"]
+}
+
 test "a missing file exits with 2" {
   Env.arguments = ["beds", "--fossils", "lost"]
   expect main() == 2 and Log.lines == [`ashlink: "lost": no such file or folder`]

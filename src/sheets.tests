@@ -81,6 +81,22 @@ test "a gully isn't taken for two because of a space or an unseen character" {
     == "line 3: the gully {shown} is spelled Aloe N elsewhere"
 }
 
+test "a gully isn't taken for two because a space is missing, or has no width" {
+  (known, typed, shown) = each(
+    ("Area 103", "Area103", "Area103"),
+    ("Aloe-N", "Aloe - N", "Aloe - N"),
+    ("Area 103", "Area\u{200b}103", "Area<U+200B>103"),
+    ("1 11", "1\u{200b}11", "1<U+200B>11"),
+    ("111", "1\u{200b}11", "1<U+200B>11"),
+  )
+  problem = "the gully {shown} is spelled {known} elsewhere"
+  expect mistake_in("{heading}{known},x,1,2\n{typed},y,2,2") == "line 3: {problem}"
+  expect read_fossils(
+    "fossil,gully,height\njaw,{typed},2",
+    site_in("{heading}{known},x,1,2"),
+  ) fails Mistake { message: "line 2: {problem}" }
+}
+
 test "two ways to type an accent are told apart in the message" {
   expect mistake_in("{heading}Kar\u{ee},x,1,2\nKari\u{302},y,2,2")
     == "line 3: the gully Kari<U+0302> is spelled Kar\u{ee} elsewhere"
