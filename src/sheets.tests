@@ -102,35 +102,73 @@ test "two ways to type an accent are told apart in the message" {
     == "line 3: the gully Kari<U+0302> is spelled Kar\u{ee} elsewhere"
 }
 
-// Spells "aloe north" in a way that a reader wouldn't take for another name.
-fn same_to_a_reader(edit rng: Rng) -> Text {
-  spaces = [" ", "  ", "\t", "\n", "\u{a0}", "\u{2009}", "\u{202f}", "\u{3000}"]
-  unseen = ["\u{ad}", "\u{200b}", "\u{200d}", "\u{200e}", "\u{2060}", "\u{feff}"]
-  var name = ""
-  for letter in " aloe north ".chars {
-    if rng.chance(0.1) { name += unseen[rng.below(unseen.size)] }
-    if letter == ' ' {
-      name += spaces[rng.below(spaces.size)]
-    } else {
-      name.push_char(if rng.chance(0.05) { unicode.upper_char(letter) } else { letter })
+// What's typed between two letters. A zero-width space could be meant as a space, or as nothing.
+type Gap = closed | spaced | zero_width
+
+// There's a gap before each letter, and one at the end.
+data Typed { letters: List<Text>, gaps: List<Gap>, text: Text }
+
+fn typed(letters: [Text], edit rng: Rng) -> Typed {
+  spaces = [" ", "  ", "\t", "\n", "\u{a0}", "\u{2009}", "\u{202f}", "\u{3000}", " \u{200b}"]
+  unseen = ["\u{ad}", "\u{200d}", "\u{200e}", "\u{2060}", "\u{feff}"]
+  gaps = List.filled_by(letters.size + 1, _ => Gap.all[rng.below(Gap.all.size)])
+  var text = ""
+  for at, gap in gaps {
+    if rng.chance(0.1) { text += unseen[rng.below(unseen.size)] }
+    text += match gap {
+      :closed => ""
+      :spaced => spaces[rng.below(spaces.size)]
+      :zero_width => "\u{200b}"
+    }
+
+    letter = letters.get(at) else break
+    text += if rng.chance(0.5) { unicode.nfd(letter) } else { letter }
+  }
+
+  Typed { letters, gaps, text }
+}
+
+// Two typings of a name. The second may have a letter changed, or its case.
+fn typed_twice(edit rng: Rng) -> (Typed, Typed) {
+  alphabet: List<Text> = ["a", "N", "\u{ee}", "i", "-", "1", "1", "1", "0", "\u{663}"]
+  var letters = List.filled_by(2 + rng.below(5), _ => alphabet[rng.below(alphabet.size)])
+  one = typed(letters, edit rng)
+  if rng.chance(0.1) { return (one, one) }
+
+  at = rng.below(letters.size)
+  if rng.chance(0.2) { letters[at] = alphabet[rng.below(alphabet.size)] }
+  if rng.chance(0.2) { letters = letters.map(letter => unicode.upper(letter)) }
+  (one, typed(letters, edit rng))
+}
+
+// One has a space between two digits, where the other has none.
+fn are_numbered_apart(one: Typed, other: Typed) -> Bool {
+  digits: List<Text> = ["0", "1", "\u{663}"]
+  for at in 1..one.letters.size {
+    gaps = [one.gaps[at], other.gaps[at]]
+    if digits.has(one.letters[at - 1]) and digits.has(one.letters[at]) {
+      if gaps.has(:closed) and gaps.has(:spaced) { return true }
     }
   }
 
-  name
+  false
 }
 
-test "names that read alike are one gully, or else are refused" (seed: u32) {
+test "gullies that read alike are one gully or are refused, and others stay apart" (seed: u32) {
   var rng = random.new(seed)
-  (one, other) = (same_to_a_reader(edit rng), same_to_a_reader(edit rng))
-  first_row = "{heading}\"{one}\",x,1,2\n"
+  (one, other) = typed_twice(edit rng)
+  first_row = "{heading}\"{one.text}\",x,1,2\n"
   site = site_in(first_row)
-  (beds, fossils) = ("{first_row}\"{other}\",y,2,2", "fossil,gully,height\njaw,\"{other}\",2")
-  if unicode.trim(one) == unicode.trim(other) {
-    expect site_in(beds).gullies().size == 1
-    expect read_fossils(fossils, site)[0].gully == site.beds[0].gully
-  } else {
+  beds = "{first_row}\"{other.text}\",y,2,2"
+  fossils = "fossil,gully,height\njaw,\"{other.text}\",2"
+  has_same_letters = unicode.upper(one.letters.join("")) == unicode.upper(other.letters.join(""))
+  is_same = unicode.trim(one.text) == unicode.trim(other.text)
+  if has_same_letters and not are_numbered_apart(one, other) and not is_same {
     expect mistake_in(beds).contains(" is spelled ")
     expect read_fossils(fossils, site) fails Mistake { .. }
+  } else {
+    expect site_in(beds).gullies().size == if is_same { 1 } else { 2 }
+    expect (read_fossils(fossils, site)[0].gully == site.beds[0].gully) == is_same
   }
 }
 
