@@ -39,8 +39,9 @@
   or height, is a wrong option.
 - No two columns may have exactly the same heading, even if they aren't used. A row that holds only a
   note isn't blank, so it's refused for having no gully.
-- Names are matched exactly, apart from spaces at their ends. Gully names that differ only in case,
-  spacing or characters that don't show are refused.
+- Names are matched exactly, apart from spaces at their ends.
+- A zero-width space between two digits could be meant as a space or as nothing, so a gully typed that way
+  is refused beside either "1 11" or "111". A digit may be in any script.
 - A name may hold a slash, but a sheet is refused if two beds would then have one label, as gully
   "A/b" with bed "x" and gully "A" with bed "b/x" would.
 - Bed names that differ only in characters that don't show are allowed, so two beds can look alike.

@@ -67,7 +67,10 @@ The sheets are comma-separated UTF-8, with a row of headings. Heights are in met
 datum in each gully, so negate a log of depths first.
 
 There's no list of gullies, so **a mistyped name makes a new gully.** The beds of "Aleo" can then match
-those of "Aloe". Check the count of gullies on the report's first line.
+those of "Aloe". Check the count of gullies on the report's first line. But a sheet of beds or fossils is
+refused if two gullies differ only in case, in spacing, in characters that don't show or in how an
+accent is typed, as `Area 103` and `Area103` do. A space between two digits counts, so `1 11`, `11 1`
+and `111` are three gullies.
 
 | Sheet | Columns |
 |-|-|

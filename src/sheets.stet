@@ -5,6 +5,7 @@ import ./dates { Age, Date, Measurement }
 import ./fossils { Fossil }
 import ./names { Naming }
 import ./site { Analysis, Bed, BedId, Height, Link, Site }
+import ./spelling { Spellings, spelled_out }
 
 pub data Mistake { message: Text }
 
@@ -38,11 +39,10 @@ pub fn read_beds(text: Str, chosen: ChosenOxides? = none) -> LoggedBeds {
   sheet = Sheet.read(text, bed_columns)
   other_columns = sheet.columns.filter(column => not bed_columns.has(column))
   oxides = oxide_columns(other_columns, chosen)
-  var beds = List<Bed>(), spellings = Spellings {}
+  var beds = List<Bed>(), gullies = Spellings()
   for row in sheet.rows {
-    gully = spellings.gully_in(row)
     beds.push(Bed {
-      gully,
+      gully: row.gully(edit gullies),
       name: row.text("bed"),
       height: row.height(),
       analysis: row.analysis(oxides),
@@ -89,9 +89,11 @@ pub fn read_pins(text: Str, site: Site) -> List<Link> {
 }
 
 pub fn read_fossils(text: Str, site: Site) -> List<Fossil> {
-  var fossils = List<Fossil>(), spellings = Spellings.of(site)
+  var fossils = List<Fossil>(), gullies = Spellings()
+  for bed in site.beds { _ = gullies.add(bed.gully) }
+
   for row in Sheet.read(text, ["fossil", "gully", "height"]).rows {
-    gully = spellings.gully_in(row)
+    gully = row.gully(edit gullies)
     fossils.push(Fossil { name: row.text("fossil"), gully, height: row.height() })
   }
 
@@ -122,44 +124,6 @@ pub fn read_names(text: Str, site: Site) -> List<Naming> {
   }
 
   namings
-}
-
-// If "Aloe" and "aloe" were taken for two gullies, that gully's beds could match each other.
-type Spellings { by_key: Map<Text, Text> = Map() }
-
-fn Spellings.of(site: Site) -> Spellings {
-  Spellings { by_key: Map.of(site.beds, bed => (spelling_key(bed.gully), bed.gully)) }
-}
-
-fn Spellings.gully_in(edit self, row: Row) -> Text {
-  gully = row.text("gully")
-  known = @by_key.get_or_insert(spelling_key(gully), gully)
-  if known != gully {
-    fail row.mistake("the gully {spelled_out(gully)} is spelled {spelled_out(known)} elsewhere")
-  }
-
-  gully
-}
-
-// Names have the same key if they differ only in case, spacing or characters that don't show.
-fn spelling_key(name: Str) -> Text {
-  visible = unicode.split_where(name, unicode.is_default_ignorable).join("")
-  unicode.name_key(unicode.words(visible).join(" "))
-}
-
-// Shows the characters that a reader would miss, as in "Aloe<U+00A0>North".
-fn spelled_out(name: Str) -> Text {
-  var text = ""
-  for char in name.chars {
-    takes_no_room = unicode.is_default_ignorable(char) or unicode.char_width(char) == 0
-    if takes_no_room or (char.is_space() and char != ' ') {
-      text += "<U+{Int(char).hex(4).upper_ascii()}>"
-    } else {
-      text.push_char(char)
-    }
-  }
-
-  text
 }
 
 // `cells` has only those that aren't blank, by column.
@@ -224,6 +188,16 @@ fn Row.mistake(self, problem: Str) -> Mistake { Mistake { message: "line {@line}
 
 fn Row.text(self, column: Str) -> Text {
   @cells.get(column) else fail @mistake("{column} is blank")
+}
+
+// If "Aloe" and "aloe" were taken for two gullies, that gully's beds could match each other.
+fn Row.gully(self, edit gullies: Spellings) -> Text {
+  gully = @text("gully")
+  if gullies.add(gully) is some(known) {
+    fail @mistake("the gully {spelled_out(gully)} is spelled {spelled_out(known)} elsewhere")
+  }
+
+  gully
 }
 
 fn Row.height(self) -> Height {
