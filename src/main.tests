@@ -766,6 +766,34 @@ test "a threshold that isn't a score exits with 2" {
   expect main() == 2 and Stdout.out.is_empty()
 }
 
+test "a second sheet of pins doesn't drop the first" {
+  Fs.files["mine.csv"] = copy "gully_a,bed_a,gully_b,bed_b\nA,x,B,y\n".bytes
+  Fs.files["yours.csv"] = copy "gully_a,bed_a,gully_b,bed_b\n".bytes
+  Env.arguments = ["beds", "--pins", "mine.csv", "--pins", "yours.csv"]
+  expect main() == 2 and Stdout.out.is_empty()
+  expect Log.lines == ["ashlink: --pins was given twice (see --help)"]
+}
+
+test "no option may be given twice, even with the same value" {
+  (option, value) = each(
+    ("--fossils", "sheet"),
+    ("--pins", "sheet"),
+    ("--dates", "sheet"),
+    ("--names", "sheet"),
+    ("--threshold", "0.92"),
+    ("--oxides", "FeO"),
+  )
+  Env.arguments = [option, value, "beds"]
+  if each(false, true) {
+    Env.arguments.extend([option, value])
+  } else {
+    Env.arguments.push("{option}={value}")
+  }
+
+  expect main() == 2 and Stdout.out.is_empty()
+  expect Log.lines == ["ashlink: {option} was given twice (see --help)"]
+}
+
 test "a wrong answer from the old module exits with 4" {
   Env.arguments = ["beds"]
   OldModule.compare.answer_next(Comparison { scores: [[95.0]], links: [] })
