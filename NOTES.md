@@ -11,7 +11,7 @@
 2. The shared order never contradicts a gully's order from bottom to top, so no bed lies above
    itself.
 3. Every link that I pin is kept, or else reported as conflicting with a reason that's true, and never
-   both. Chemistry never overrules a pin.
+   both. Otherwise the run is refused. Chemistry never overrules a pin.
 4. The scores are the old module's own.
 5. Every old link is either kept or listed as rejected, with a reason that's true.
 6. A fossil is bracketed by the nearest beds below and above it in its own gully.

@@ -92,6 +92,7 @@ one group to another, **the rocks don't say which is older,** whatever their num
 
 The exit code is 0 for a report, even one with conflicting pins or dates. It's 1 for a mistake in a
 sheet, 2 for a wrong option or an unreadable file, 3 if output was lost, and 4 if the old module failed.
+An option that's given twice is a wrong option, even with the same value, so put all your pins in one sheet.
 
 ## Calling the groups by name
 

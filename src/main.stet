@@ -84,7 +84,7 @@ fn run(options: Options) {
 }
 
 fn main() -> u8 {
-  options = cli.read<Options>("ashlink") catch e { return cli.report(e) }
+  options = cli.read<Options>("ashlink", reject_repeats: true) catch e { return cli.report(e) }
   run(options) catch e {
     return io.report(e.cause.exit_code, "ashlink: {system.unquoted_line(e.message)}")
   }
