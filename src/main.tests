@@ -756,6 +756,22 @@ test "a missing space doesn't make two gullies of one" {
   expect Log.lines == ["ashlink: beds: line 4: the gully Area103 is spelled Area 103 elsewhere"]
 }
 
+test "ditto marks don't lose a row" {
+  Fs.files["beds"] = copy """
+    gully,bed,height,SiO2,CaO,FeO,note
+    A,1,1,70,1,2,grey
+    A,2,2,60,2,3,"
+    A,3,3,50,3,4,"
+    A,4,4,40,4,5,white
+    """.bytes
+  Env.arguments = ["beds"]
+  expect main() == 1 and Stdout.out.is_empty()
+  expect Log.lines == [
+    "ashlink: beds: line 3: a quote opens a cell that runs on into the next line. "
+      + "If it's a ditto mark, write the value out",
+  ]
+}
+
 test "a missing file exits with 2" {
   Env.arguments = ["beds", "--fossils", "lost"]
   expect main() == 2 and Log.lines == [`ashlink: "lost": no such file or folder`]
