@@ -66,6 +66,12 @@ Fossil ages
 The sheets are comma-separated UTF-8, with a row of headings. Heights are in metres, upward from any
 datum in each gully, so negate a log of depths first.
 
+**Don't type a bare `"` as a ditto mark,** since CSV takes it for an opening quote and would swallow the
+next row. So in any sheet and column, a quoted cell that spans lines is refused if it begins, spaces
+aside, with a comma or a line break. Other notes may span lines, and a ditto that a spreadsheet has
+quoted properly, as `""""`, is fine. A bare quote with text after it, such as `"same`, looks like the
+start of such a note, so it can still hide a row if a later cell ends in a bare quote.
+
 There's no list of gullies, so **a mistyped name makes a new gully.** The beds of "Aleo" can then match
 those of "Aloe". Check the count of gullies on the report's first line. But a sheet of beds or fossils is
 refused if two gullies differ only in case, in spacing, in characters that don't show or in how an

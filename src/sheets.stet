@@ -2,6 +2,7 @@
 import csv
 import unicode
 import ./dates { Age, Date, Measurement }
+import ./dittos
 import ./fossils { Fossil }
 import ./names { Naming }
 import ./site { Analysis, Bed, BedId, Height, Link, Site }
@@ -133,6 +134,13 @@ type Row { line: Size, cells: Map<Text, Text> }
 type Sheet { columns: List<Text>, rows: List<Row> }
 
 fn Sheet.read(text: Str, required: [Text]) -> Sheet {
+  if dittos.first_line(text) is some(line) {
+    fail Mistake {
+      message: "line {line}: a quote opens a cell that runs on into the next line. "
+        + "If it's a ditto mark, write the value out",
+    }
+  }
+
   Sheet.parse(text, required) catch csv.ParseError(e) {
     fail Mistake { message: "line {e.line}: {e.kind.message()}" }
   }

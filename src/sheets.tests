@@ -125,7 +125,8 @@ fn typed(letters: [Text], edit rng: Rng) -> Typed {
     text += if rng.chance(0.5) { unicode.nfd(letter) } else { letter }
   }
 
-  Typed { letters, gaps, text }
+  // A cell that begins with a line break is refused as a ditto mark.
+  Typed { letters, gaps, text: text.trim_prefix("\n") }
 }
 
 // Two typings of a name. The second may have a letter changed, or its case.
