@@ -632,6 +632,44 @@ test "a mistake in the names exits with 1, and names the sheet" {
   expect Log.lines == ["ashlink: names.csv: line 2: {problem}"]
 }
 
+test "names that would put a tuff above itself are a mistake in the sheet" {
+  (rows, problem) = each(
+    (
+      "Baobab,B1,KBS = H2\nBaobab,B2,KBS",
+      `line 2: the name "KBS = H2" has "=" in it, so give each name its own row`,
+    ),
+    (
+      "Baobab,B1,KBS Tuff\nBaobab,B2,KBS\u{a0}Tuff",
+      "line 3: the name KBS<U+00A0>Tuff is spelled KBS Tuff elsewhere",
+    ),
+    ("Baobab,B1,-", `line 2: the name "-" would read as no group`),
+    ("Baobab,B1,\u{200b}", `line 2: the name "<U+200B>" would read as no group`),
+  )
+  Fs.files["beds"] = copy two_groups.bytes
+  Fs.files["names.csv"] = concat([names_heading, rows])
+  Env.arguments = ["beds", "--names", "names.csv"]
+  expect main() == 1 and Stdout.out.is_empty()
+  expect Log.lines == ["ashlink: names.csv: {problem}"]
+}
+
+test "names and notes that only come close to a mistake are read" {
+  beds = "gully,bed,height,SiO2,CaO,FeO,note\n1 11,x,1,70,1,2,\"grey,\nfine\"\n"
+    + "1 11,y,2,60,3,6,\"\"\"\"\n11 1,x,1,70,1,2,\"\"\"\"\n"
+  expect report_with(beds, [("names", "gully,bed,name\n1 11,x,KBS-2\n1 11,y,kbs-2\n")]) == """
+    3 beds in 2 gullies, matched at a threshold of 0.92
+    Oxides: CaO, FeO, SiO2
+    Not used: note
+
+    Shared bed order, from the top down
+      Group  Lies above  Lowest score  Beds
+      kbs-2  KBS-2       -             1 11/y
+      KBS-2  -           1.000         1 11/x = 11 1/x
+
+    Old links: 1 kept, 0 rejected
+
+    """
+}
+
 test "a group's name can't put control characters in the report" {
   report = report_with(two_groups, [("names", "gully,bed,name\nAloe,A1,\"K\nB\u{1b}S\"")])
   expect report.count("K\u{fffd}B\u{fffd}S") == 2 and not report.contains("\u{1b}")
