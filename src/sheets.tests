@@ -263,6 +263,36 @@ test "a name needs a bed that exists, and can't be blank or hold a comma" {
   expect names_in(sheet) fails Mistake { message }
 }
 
+test "two names that read alike are refused, unless they're the same or differ in case" (
+  seed: u32,
+) {
+  var rng = random.new(seed)
+  (one, other) = typed_twice(edit rng)
+  sheet = "gully,bed,name\nA,x,\"{one.text}\"\n{["A", "B"][rng.below(2)]},x,\"{other.text}\""
+  written: List<Text> = [unicode.trim(one.text), unicode.trim(other.text)]
+  if one.letters == other.letters
+      and not are_numbered_apart(one, other)
+      and written[0] != written[1] {
+    expect names_in(sheet) fails Mistake { .. }
+  } else {
+    expect names_in(sheet).map(naming => naming.name) == written
+  }
+}
+
+// The report writes "=" between a group's names, "," between groups, and "-" for no group.
+test "a name is read exactly if it would read as one name in the report" (seed: u32) {
+  var rng = random.new(seed)
+  letters: List<Text> =
+    List.filled_by(rng.below(4), _ => ["K", "2", "-", "-", "=", ","][rng.below(6)])
+  name = typed(letters, edit rng).text
+  sheet = "gully,bed,name\nA,x,\"{name}\""
+  if letters.is_empty() or letters == ["-"] or letters.has("=") or letters.has(",") {
+    expect names_in(sheet) fails Mistake { .. }
+  } else {
+    expect names_in(sheet) == [Naming { bed: 0, name: unicode.trim(name) }]
+  }
+}
+
 table Kind | headings: Str                 | cells: Str {
   beds     | "gully,bed,height"            | "A,b#,#"
   pins     | "gully_a,bed_a,gully_b,bed_b" | "A,x,B,x"
