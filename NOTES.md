@@ -1,10 +1,10 @@
 # Notes
 
 ## Open questions
-- What should happen when one name falls on two groups, as when two beds are both named KBS and aren't
-  matched? The ticket for names doesn't say. Calling both just "KBS" would call unconnected beds the same
-  ash (rule 8), and could print that KBS lies above KBS (rule 2). For now each keeps its number after the
-  name, as in "KBS (G1)" and "KBS (G3)". Would you rather have the sheet refused, or a list of such names?
+- Should a name be refused if it only looks like what the report writes for another group? "G2" with a
+  zero-width space in it can lie above the unnamed G2, and "KBS(G1)" above "KBS (G1)", where the brackets
+  are the report's. Typed exactly, such a name gets its own number. These aren't among the mistakes that
+  you listed, and the report has to stay as it was for a sheet that's accepted, so they print as typed.
 
 ## Rules that must always hold
 1. A matched group holds at most one bed from each gully.
@@ -40,8 +40,8 @@
 - No two columns may have exactly the same heading, even if they aren't used. A row that holds only a
   note isn't blank, so it's refused for having no gully.
 - Names are matched exactly, apart from spaces at their ends.
-- A zero-width space between two digits could be meant as a space or as nothing, so a gully typed that way
-  is refused beside either "1 11" or "111". A digit may be in any script.
+- A zero-width space between two digits could be meant as a space or as nothing, so a gully or a tuff
+  typed that way is refused beside either "1 11" or "111". A digit may be in any script.
 - A name may hold a slash, but a sheet is refused if two beds would then have one label, as gully
   "A/b" with bed "x" and gully "A" with bed "b/x" would.
 - Bed names that differ only in characters that don't show are allowed, so two beds can look alike.
@@ -71,6 +71,6 @@
 - A bed may be given several names, and a row may repeat. A repeated name keeps its first place.
 - A named group also keeps its number, in brackets, if its name could be taken for another group's. That
   covers a name that two groups share, a name such as "G2" while an unnamed group goes by that number,
-  and one written as "KBS = H2" or "KBS (G1)" while those are another group's names and number.
-- Names that differ only in characters that don't show are different names, so two groups can look alike.
-  "-" is a name like any other, though under "Lies above" it reads as none.
+  and one written as "KBS (G1)" while those are another group's name and number.
+- Two spellings of a tuff's name are refused even on one bed or in one group. So is "-" with characters
+  that don't show beside it.

@@ -84,7 +84,7 @@ and `111` are three gullies.
 | `--fossils` | `fossil`, `gully`, `height` |
 | `--pins` | `gully_a`, `bed_a`, `gully_b`, `bed_b`. Put the surest first: where pins conflict, the earlier ones are kept. |
 | `--dates` | `gully`, `bed`, `age`, `error`. Both numbers are required, in millions of years from 0 to 5000, with at most six decimals. A bed may have several dates. Put the surest first. |
-| `--names` | `gully`, `bed`, `name`. Each row says what you call that bed. A name can't be blank or hold a comma. |
+| `--names` | `gully`, `bed`, `name`. Each row says what you call that bed. A name can't hold a comma or `=`, be just `-`, or show nothing. |
 
 The oxides are the columns headed SiO2, TiO2, Al2O3, Fe2O3, FeO, MnO, MgO, CaO, Na2O, K2O, P2O5, Cl or
 F. `--oxides Zr,Nb,CaO` replaces that list, and each of its names has to have a column. Either list
@@ -116,7 +116,9 @@ Shared bed order, from the top down
 ```
 
 A name is printed as you wrote it, without the spaces at its ends, and case matters. A group whose beds
-have several names shows each once, in the sheet's order, as in `KBS = H2`.
+have several names shows each once, in the sheet's order, as in `KBS = H2`. To get that, give each name
+its own row. The sheet is refused if two names differ only in spacing, in characters that don't show or
+in how an accent is typed. As for gullies, a space between two digits counts.
 
 **Names never change a match,** a count or an age, so giving two beds one name doesn't match them. If
 they end up in different groups, each keeps its number too, as in `KBS (G1)` and `KBS (G3)`. Pin the
@@ -232,8 +234,9 @@ take a bed away from a closer match. The reasons and ages below are true of the 
   after them. It has the number if another group has one of those names. Any other group goes by its
   number alone.
 - **Telling them apart.** No two beds have the same gully/bed label, and no two groups go by the same
-  text. Two can still look alike in the report, if they differ only in characters that don't show, in
-  the kind of space, or in how an accent was typed.
+  text. Two can still look alike in the report. Refusing the gullies and tuffs that differ only in how
+  they were typed is only tested, and doesn't cover beds' names, control characters, or letters that
+  look alike in two alphabets.
 
 ## What's only tested
 
@@ -242,6 +245,9 @@ take a bed away from a closer match. The reasons and ages below are true of the 
   go through the whole command, and a separate reader checks the groups, columns, counts, reasons,
   matches to check, fossils, dates, ages and names that it prints. All but the columns and the fossils'
   beds are also checked on a site of 2,000 beds.
+- That a sheet is refused for a ditto mark, for two spellings of a gully or a tuff, or for a name that
+  the report can't show, and isn't refused for what only comes close. These use generated sheets.
+- That an option can't be given twice.
 - That dates only add to the end of the report.
 - That names change nothing but what the groups are called, and that a group is called the same in every
   part of the report.

@@ -75,7 +75,7 @@ fn given_to_groups(alignment: Alignment, namings: [Naming]) -> List<List<Text>> 
 }
 
 // All that a reader could take to mean this group. A name in the sheet may itself be written as
-// "G2", "KBS = H2" or "KBS (G2)".
+// "G2" or "KBS (G2)".
 fn aliases_of(group: GroupId, names: [Text]) -> List<Text> {
   if names.is_empty() { return [number(group)] }
   names + [joined(names), with_number(joined(names), group)]

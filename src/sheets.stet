@@ -6,7 +6,7 @@ import ./dittos
 import ./fossils { Fossil }
 import ./names { Naming }
 import ./site { Analysis, Bed, BedId, Height, Link, Site }
-import ./spelling { Spellings, spelled_out }
+import ./spelling { Spellings, letters_of, spelled_out }
 
 pub data Mistake { message: Text }
 
@@ -40,10 +40,10 @@ pub fn read_beds(text: Str, chosen: ChosenOxides? = none) -> LoggedBeds {
   sheet = Sheet.read(text, bed_columns)
   other_columns = sheet.columns.filter(column => not bed_columns.has(column))
   oxides = oxide_columns(other_columns, chosen)
-  var beds = List<Bed>(), gullies = Spellings()
+  var beds = List<Bed>(), gullies = Spellings.in_any_case()
   for row in sheet.rows {
     beds.push(Bed {
-      gully: row.gully(edit gullies),
+      gully: row.spelled_one_way("gully", edit gullies),
       name: row.text("bed"),
       height: row.height(),
       analysis: row.analysis(oxides),
@@ -90,11 +90,11 @@ pub fn read_pins(text: Str, site: Site) -> List<Link> {
 }
 
 pub fn read_fossils(text: Str, site: Site) -> List<Fossil> {
-  var fossils = List<Fossil>(), gullies = Spellings()
+  var fossils = List<Fossil>(), gullies = Spellings.in_any_case()
   for bed in site.beds { _ = gullies.add(bed.gully) }
 
   for row in Sheet.read(text, ["fossil", "gully", "height"]).rows {
-    gully = row.gully(edit gullies)
+    gully = row.spelled_one_way("gully", edit gullies)
     fossils.push(Fossil { name: row.text("fossil"), gully, height: row.height() })
   }
 
@@ -115,13 +115,9 @@ pub fn read_dates(text: Str, site: Site) -> List<Date> {
 }
 
 pub fn read_names(text: Str, site: Site) -> List<Naming> {
-  var namings = List<Naming>()
+  var namings = List<Naming>(), tuffs = Spellings.by_case()
   for row in Sheet.read(text, ["gully", "bed", "name"]).rows {
-    (bed, name) = (row.bed(site, "gully", "bed"), row.text("name"))
-
-    // The report puts commas between the groups under "Lies above".
-    if name.has(',') { fail row.mistake("the name \"{name}\" has a comma in it") }
-    namings.push(Naming { bed, name })
+    namings.push(Naming { bed: row.bed(site, "gully", "bed"), name: row.tuff_name(edit tuffs) })
   }
 
   namings
@@ -198,14 +194,30 @@ fn Row.text(self, column: Str) -> Text {
   @cells.get(column) else fail @mistake("{column} is blank")
 }
 
-// If "Aloe" and "aloe" were taken for two gullies, that gully's beds could match each other.
-fn Row.gully(self, edit gullies: Spellings) -> Text {
-  gully = @text("gully")
-  if gullies.add(gully) is some(known) {
-    fail @mistake("the gully {spelled_out(gully)} is spelled {spelled_out(known)} elsewhere")
+// If "Area 103" and "Area103" were taken for two gullies, that gully's beds could match each other.
+// If they were taken for two tuffs, one could read as lying above itself.
+fn Row.spelled_one_way(self, column: Str, edit spellings: Spellings) -> Text {
+  name = @text(column)
+  if spellings.add(name) is some(known) {
+    fail @mistake("the {column} {spelled_out(name)} is spelled {spelled_out(known)} elsewhere")
   }
 
-  gully
+  name
+}
+
+// The report writes "," between groups, "=" between a group's names, and "-" for no group.
+fn Row.tuff_name(self, edit tuffs: Spellings) -> Text {
+  name = @spelled_one_way("name", edit tuffs)
+  if name.has(',') { fail @mistake("the name \"{name}\" has a comma in it") }
+  if name.has('=') {
+    fail @mistake("the name \"{name}\" has \"=\" in it, so give each name its own row")
+  }
+
+  if letters_of(name) is "" | "-" {
+    fail @mistake("the name \"{spelled_out(name)}\" would read as no group")
+  }
+
+  name
 }
 
 fn Row.height(self) -> Height {

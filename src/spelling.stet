@@ -3,13 +3,16 @@
 import unicode
 
 // The names that have been seen, by their letters.
-pub type Spellings { by_letters: Map<Text, List<Text>> }
+pub type Spellings { ignores_case: Bool, by_letters: Map<Text, List<Text>> }
 
-pub fn Spellings.new() -> Spellings { Spellings { by_letters: Map() } }
+pub fn Spellings.in_any_case() -> Spellings { Spellings { ignores_case: true, by_letters: Map() } }
+pub fn Spellings.by_case() -> Spellings { Spellings { ignores_case: false, by_letters: Map() } }
 
 // Adds the name, or else returns the other way in which it has already been spelled.
 pub fn Spellings.add(edit self, name: Str) -> Text? {
-  edit seen = @by_letters.get_or_insert(unicode.name_key(letters_of(name)), [])
+  letters = letters_of(name)
+  key = if @ignores_case { unicode.name_key(letters) } else { unicode.nfc(letters) }
+  edit seen = @by_letters.get_or_insert(key, [])
   if seen.has(name) { return none }
   if seen.first_where(other => not are_numbered_apart(name, other)) is some(other) { return other }
   seen.push(name)
@@ -17,7 +20,7 @@ pub fn Spellings.add(edit self, name: Str) -> Text? {
 }
 
 // The name without its spaces, or its characters that don't show.
-fn letters_of(name: Str) -> Text { unicode.split_where(name, is_blank).join("") }
+pub fn letters_of(name: Str) -> Text { unicode.split_where(name, is_blank).join("") }
 
 fn is_blank(char: Char) -> Bool { char.is_space() or unicode.is_default_ignorable(char) }
 

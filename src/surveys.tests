@@ -71,7 +71,7 @@ pub fn Survey.drawn(edit rng: Rng) -> Survey {
 // Names repeat, within groups and between them, and some look like what the report writes itself.
 fn drawn_names(bed_count: Size, edit rng: Rng) -> List<Tuff> {
   usual: List<Text> = ["KBS", "kbs", "H2", "Lower Okote", "Kar\u{ee}", "Chari", "Ileret", "Moiti"]
-  confusing: List<Text> = ["G1", "G2", "G3", "KBS = H2", "KBS (G1)", "KBS (G2)"]
+  confusing: List<Text> = ["G1", "G2", "G3", "KBS (G1)", "KBS (G2)"]
   pool = if rng.chance(0.5) { usual } else { usual[..3] + confusing }
   List.filled_by(rng.below(10), _ => {
     Tuff { bed: rng.below(bed_count), name: pool[rng.below(pool.size)] }
