@@ -85,9 +85,7 @@ fn doubt_about(bed: BedId, alignment: Alignment, scores: Scores) -> Doubt? {
   claim (result is not none) == is_doubtful(bed, alignment, scores)
   claim if result is some(doubt) { doubt.bed == bed and doubt.is_true_of(alignment, scores) }
 
-  group = alignment.matched_with(bed)
-  if group.size == 1 { return none }
-  prove any mate in group[..2] { mate != bed and alignment.matches(bed, mate) }
+  if alignment.matched_with(bed).size == 1 { return none }
 
   own = closest(bed, :inside, alignment, scores)
     else panic("a bed that no pin names is only matched by a score")
@@ -102,12 +100,22 @@ data Likeness { bed: BedId, score: Score }
 // The first of the beds that score highest with `bed`, on one side of its group.
 fn closest(bed: BedId, side: Side, alignment: Alignment, scores: Scores) -> Likeness? {
   require bed < alignment.group_of.size
-  claim is_closest(result, bed, side, alignment, scores, alignment.group_of.size)
+  claim if result is some(found) {
+    found.bed < alignment.group_of.size
+      and alignment.matches(bed, found.bed) == (side == :inside)
+      and scores.score_of(bed, found.bed) == found.score
+  }
+
+  claim every other in 0..alignment.group_of.size {
+    if alignment.matches(bed, other) == (side == :inside)
+        and scores.score_of(bed, other) is some(score) {
+      result is some(found)
+        and (score < found.score or (score == found.score and other >= found.bed))
+    }
+  }
 
   var best: Likeness? = none
   for other in 0..alignment.group_of.size {
-    invariant is_closest(best, bed, side, alignment, scores, other)
-
     if alignment.keeps(Link { a: bed, b: other }) != (side == :inside) { continue }
     score = scores.between(bed, other) else continue
     if best is some(known) and known.score >= score { continue }
@@ -115,27 +123,4 @@ fn closest(bed: BedId, side: Side, alignment: Alignment, scores: Scores) -> Like
   }
 
   best
-}
-
-// `best` is what `closest` would find among the beds before `end`.
-spec fn is_closest(
-  best: Likeness?,
-  bed: BedId,
-  side: Side,
-  alignment: Alignment,
-  scores: Scores,
-  end: Int,
-) -> Bool {
-  (if best is some(found) {
-    found.bed < end
-      and alignment.matches(bed, found.bed) == (side == :inside)
-      and scores.score_of(bed, found.bed) == found.score
-  })
-    and every other in 0..end {
-      if alignment.matches(bed, other) == (side == :inside)
-          and scores.score_of(bed, other) is some(score) {
-        best is some(found)
-          and (score < found.score or (score == found.score and other >= found.bed))
-      }
-    }
 }
