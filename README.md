@@ -98,7 +98,7 @@ one group to another, **the rocks don't say which is older,** whatever their num
 
 The exit code is 0 for a report, even one with conflicting pins or dates. It's 1 for a mistake in a
 sheet, 2 for a wrong option or an unreadable file, 3 if output was lost, and 4 if the old module failed.
-An option that's given twice is a wrong option, even with the same value, so put all your pins in one sheet.
+An option that's given twice is wrong, even with the same value, so put all your pins in one sheet.
 
 ## Calling the groups by name
 
@@ -217,9 +217,10 @@ take a bed away from a closer match. The reasons and ages below are true of the 
   scores from the threshold up. Other pairs in the group may score lower, or have no score.
 - **Alike groups.** If two groups have a score between them, and none below the threshold, they're
   left apart only where the gullies and the other matches make one of them older.
-- **Matches to check.** The beds that are listed are exactly those that the rule above picks, once each
-  and in order. Each line has the bed's highest scores inside and outside its group, and names the first
-  outside bed with that score.
+- **Matches to check.** A bed is listed exactly when it shares a group, no kept pin names it, and it
+  scores at least as high with some bed outside the group as with every bed in it. Each is listed once,
+  in order, with its highest scores inside and outside the group, and the first outside bed that
+  scores that high.
 - **Columns.** "Lies above" has exactly the groups of the next bed down in each of a group's gullies.
   "Lowest score" is the lowest among a set of beds. That it's given the group's beds is only tested.
 - **Fossils.** The beds named below and above a fossil are the nearest in its gully, and one is named
