@@ -125,6 +125,9 @@ they end up in different groups, each keeps its number too, as in `KBS (G1)` and
 beds if they're one ash. A group that you name `G2` keeps its own number in the same way, if another
 group goes by G2.
 
+A name that only looks like the report's own text prints as you typed it. So `KBS(G1)` can lie above
+`KBS (G1)`, and a `G2` with a zero-width space in it can lie above the unnamed G2.
+
 ## How beds are matched
 
 A pair's score counts only if at least three oxides were measured in both beds, and zero is a
