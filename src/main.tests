@@ -6,38 +6,83 @@ import ./printed { expect_only_renamed, expect_true_report }
 import ./site { Analysis }
 import ./surveys { Survey }
 
-fn disk_with_sheets() -> FakeDisk {
-  var disk = FakeDisk.new()
-  disk.files["beds"] = copy "gully,bed,height,FeO\nA,x,1,19\nB,y,1,20\n".bytes
-  disk.files["no-beds"] = copy "gully,bed,height\n".bytes
-  disk.files["pins"] = copy "gully_a,bed_a,gully_b,bed_b\nA,x,B,y\n".bytes
-  disk
+// A run of the whole command. Each sheet is saved under its own name, as in pins.csv.
+pub data Command {
+  beds: Text,
+  fossils: Text? = none,
+  pins: Text? = none,
+  dates: Text? = none,
+  names: Text? = none,
+  leading_options: List<Text> = [],  // These go before beds.csv, and all the others after it.
+  options: List<Text> = [],
 }
 
-with Env = FakeEnv.new(),
-  Fs, Disk = disk_with_sheets(),
-  Log = FakeLog.new(),
-  Stdout, Console = FakeStdout.new()
+data Outcome { exit_code: u8, output: Text, errors: List<Text> }
+
+fn Command.outcome(self) -> Outcome {
+  var disk = FakeDisk.new(), arguments = @leading_options + ["beds.csv"]
+  disk.files["beds.csv"] = copy @beds.bytes
+  sheets = [("fossils", @fossils), ("pins", @pins), ("dates", @dates), ("names", @names)]
+  for (name, given) in sheets {
+    sheet = given else continue
+    disk.files["{name}.csv"] = copy sheet.bytes
+    arguments.extend(["--{name}", "{name}.csv"])
+  }
+
+  with Env = FakeEnv { arguments: arguments + @options },
+      Fs, Disk = take disk,
+      Log = FakeLog.new(),
+      Stdout, Console = FakeStdout.new() {
+    exit_code = main()
+    Outcome { exit_code, output: Stdout.out.utf8_lossy(), errors: Log.lines }
+  }
+}
+
+// Expects the command to succeed, and returns what it printed.
+pub fn Command.report(self) -> Text {
+  outcome = @outcome()
+  expect outcome.exit_code == 0 and outcome.errors.is_empty()
+  outcome.output
+}
+
+// Expects this exit code, no report and one message, which it returns without the program's name.
+pub fn Command.refusal(self, exit_code: u8) -> Text {
+  outcome = @outcome()
+  expect outcome.exit_code == exit_code and outcome.output.is_empty() and outcome.errors.size == 1
+  outcome.errors[0].strip_prefix("ashlink: ") else panic("a message names the program")
+}
+
+// The same, for a mistake in a sheet.
+pub fn Command.mistake(self) -> Text { @refusal(1) }
+
+// They score 0.95.
+pub const two_alike_beds = "gully,bed,height,FeO\nA,x,1,19\nB,y,1,20\n"
+pub const pin_between_them = "gully_a,bed_a,gully_b,bed_b\nA,x,B,y\n"
 
 test "alike beds are matched" {
-  Env.arguments = ["beds"]
-  expect main() == 0 and Stdout.out.contains("0.950         A/x = B/y\n")
-  expect Stdout.out.ends_with("Old links: 1 kept, 0 rejected\n")
+  report = Command { beds: two_alike_beds }.report()
+  expect report.contains("0.950         A/x = B/y\n")
+  expect report.ends_with("Old links: 1 kept, 0 rejected\n")
 }
 
 test "the threshold applies to both the old links and the new" {
-  Env.arguments = ["beds", "--threshold", "0.96"]
-  expect main() == 0 and not Stdout.out.contains("A/x = B/y")
-  expect Stdout.out.ends_with("Old links: 0 kept, 0 rejected\n")
+  report = Command { beds: two_alike_beds, options: ["--threshold", "0.96"] }.report()
+  expect not report.contains("A/x = B/y")
+  expect report.ends_with("Old links: 0 kept, 0 rejected\n")
 }
 
 test "a pin holds below the threshold" {
-  Env.arguments = ["beds", "--threshold", "0.96", "--pins", "pins"]
-  expect main() == 0 and Stdout.out.contains("0.950         A/x = B/y\n")
+  command = Command {
+    beds: two_alike_beds,
+    pins: pin_between_them,
+    options: ["--threshold", "0.96"],
+  }
+
+  expect command.report().contains("0.950         A/x = B/y\n")
 }
 
 test "true pins don't merge two eruptions that are told apart without them" {
-  Fs.files["beds"] = copy """
+  beds = """
     gully,bed,height,Fe2O3,CaO,K2O,Na2O,MgO
     A,late,3,3.37,2.78,2.76,4.76,1.61
     B,middle,2,3.30,2.39,2.55,4.65,1.37
@@ -46,53 +91,43 @@ test "true pins don't merge two eruptions that are told apart without them" {
     C,late,3,3.24,2.81,2.73,4.86,1.58
     D,early,1,3.77,2.74,2.42,4.97,1.57
     D,middle,2,3.34,2.44,2.47,4.79,1.36
-    """.bytes
-  Fs.files["pins"] = copy "gully_a,bed_a,gully_b,bed_b\nA,late,B,late\nC,early,D,early\n".bytes
-  Env.arguments = ["beds"]
-  if each(false, true) { Env.arguments.extend(["--pins", "pins"]) }
-  expect main() == 0
+    """
+  pins: Text? = each(none, "gully_a,bed_a,gully_b,bed_b\nA,late,B,late\nC,early,D,early\n")
+  report = Command { beds, pins }.report()
   for group in ["A/late = B/late = C/late", "B/middle = D/middle", "C/early = D/early"] {
-    expect Stdout.out.contains("  {group}\n")
+    expect report.contains("  {group}\n")
   }
 }
 
-fn report_on_beds(sheet: Str, options: [Text] = []) -> Text {
-  Fs.files["beds"] = copy sheet.bytes
-  Env.arguments = ["beds"]
-  Env.arguments.extend(options)
-  Stdout.out.clear()
-  expect main() == 0
-  Stdout.out.utf8_lossy()
-}
-
 test "a latitude and a longitude don't make unlike beds one ash" {
-  report = report_on_beds("""
+  beds = """
     gully,bed,height,Al2O3,CaO,Fe2O3,longitude,latitude
     Aloe,x,1,10,1,5,36.2,3.95
     Baobab,y,1,8.8,0.88,4.4,36.2,3.95
-    """)
+    """
+  report = Command { beds }.report()
   expect not report.contains("Aloe/x = Baobab/y")
 }
 
 test "a column of notes is allowed, and the columns that aren't used are named" {
-  expect report_on_beds("""
+  beds = """
     gully,bed,height,notes,Al2O3,CaO,Fe2O3,longitude,latitude
     Aloe,x,1,grey and fine,10,1,5,36.2,3.95
     Baobab,y,1,,8.8,0.88,4.4,36.2,3.95
-    """)
-    == """
-      2 beds in 2 gullies, matched at a threshold of 0.92
-      Oxides: Al2O3, CaO, Fe2O3
-      Not used: latitude, longitude, notes
+    """
+  expect Command { beds }.report() == """
+    2 beds in 2 gullies, matched at a threshold of 0.92
+    Oxides: Al2O3, CaO, Fe2O3
+    Not used: latitude, longitude, notes
 
-      Shared bed order, from the top down
-        Group  Lies above  Lowest score  Beds
-        G2     -           -             Baobab/y
-        G1     -           -             Aloe/x
+    Shared bed order, from the top down
+      Group  Lies above  Lowest score  Beds
+      G2     -           -             Baobab/y
+      G1     -           -             Aloe/x
 
-      Old links: 0 kept, 0 rejected
+    Old links: 0 kept, 0 rejected
 
-      """
+    """
 }
 
 data Column { heading: Text, cells: List<Text> }
@@ -146,13 +181,13 @@ test "every oxide is used, and other columns change nothing but the line that na
   var mixed = copy oxides
   for column in others { mixed.insert(rng.below(mixed.size + 1), column) }
 
-  var expected = report_on_beds(sheet_with(oxides)).lines().map(line => "{line}")
+  var expected = Command { beds: sheet_with(oxides) }.report().lines().map(line => "{line}")
   measured = oxides.filter(oxide => oxide.cells.any(cell => not cell.is_empty()))
   expect expected[1]
     == if measured.is_empty() { "Oxides: -" } else { "Oxides: {headings_of(measured)}" }
 
   if not others.is_empty() { expected.insert(2, "Not used: {headings_of(others)}") }
-  expect report_on_beds(sheet_with(mixed)) == "{expected.join("\n")}\n"
+  expect Command { beds: sheet_with(mixed) }.report() == "{expected.join("\n")}\n"
   for call in OldModule.compare.calls {
     for analysis in call.args.first + call.args.second {
       expect others.all(other => not analysis.has(other.heading))
@@ -164,29 +199,28 @@ const trace_elements =
   "gully,bed,height,CaO,Nb,Zr\nAloe,x,1,1,100,1000\nBaobab,y,1,0.2,98,980\nCroton,z,1,1,,1000\n"
 
 test "--oxides replaces the list, whatever its names' case, spacing, order and repeats" {
-  report = report_on_beds(trace_elements, ["--oxides", each("zr, Nb", " NB ,Zr,nb,Zr\u{a0}")])
+  chosen = each("zr, Nb", " NB ,Zr,nb,Zr\u{a0}")
+  report = Command { beds: trace_elements, options: ["--oxides", chosen] }.report()
   expect report.contains("\nOxides: Nb, Zr\nNot used: CaO\n\n")
   expect report.contains("0.980         Aloe/x = Baobab/y")
 }
 
 test "--oxides can't have a blank name, or a column that places the bed" {
-  names = each("", " ", "FeO,", ",FeO", "FeO, ,FeO", "gully", "FeO,Bed", " HEIGHT ")
-  Env.arguments = ["beds", "--oxides", names]
-  expect main() == 2 and Stdout.out.is_empty()
+  chosen = each("", " ", "FeO,", ",FeO", "FeO, ,FeO", "gully", "FeO,Bed", " HEIGHT ")
+  expect Command { beds: two_alike_beds, options: ["--oxides", chosen] }.refusal(2)
+    .contains("--oxides")
 }
 
 test "a chosen oxide with no column is a mistake in the sheet" {
-  Fs.files["beds"] = copy trace_elements.bytes
-  Env.arguments = ["beds", "--oxides", "Zr,Rb"]
-  expect main() == 1 and Stdout.out.is_empty()
-  expect Log.lines == ["ashlink: beds: there's no column named Rb"]
+  expect Command { beds: trace_elements, options: ["--oxides", "Zr,Rb"] }.mistake()
+    == "beds.csv: there's no column named Rb"
 }
 
 const one_bed_of_silica_only =
   "gully,bed,height,SiO2,CaO,Fe2O3\nAloe,A1,1,75,1,5\nBaobab,B1,1,75,0.97,5\nBaobab,B2,4,75,,\n"
 
 test "a bed with one oxide doesn't take the place of a fully analysed one" {
-  expect report_on_beds(one_bed_of_silica_only) == """
+  expect Command { beds: one_bed_of_silica_only }.report() == """
     3 beds in 2 gullies, matched at a threshold of 0.92
     Oxides: CaO, Fe2O3, SiO2
 
@@ -203,8 +237,8 @@ test "a bed with one oxide doesn't take the place of a fully analysed one" {
 }
 
 test "a pin can match beds with too few oxides, and their old link is then kept" {
-  Fs.files["pins"] = copy "gully_a,bed_a,gully_b,bed_b\nAloe,A1,Baobab,B2\n".bytes
-  expect report_on_beds(one_bed_of_silica_only, ["--pins", "pins"]) == """
+  pins = "gully_a,bed_a,gully_b,bed_b\nAloe,A1,Baobab,B2\n"
+  expect Command { beds: one_bed_of_silica_only, pins }.report() == """
     3 beds in 2 gullies, matched at a threshold of 0.92
     Oxides: CaO, Fe2O3, SiO2
 
@@ -221,7 +255,7 @@ test "a pin can match beds with too few oxides, and their old link is then kept"
 }
 
 test "if there are fewer than three oxides, all of them are needed" {
-  expect report_on_beds(trace_elements, ["--oxides", "zr, Nb"]) == """
+  expect Command { beds: trace_elements, options: ["--oxides", "zr, Nb"] }.report() == """
     3 beds in 3 gullies, matched at a threshold of 0.92
     Oxides: Nb, Zr
     Not used: CaO
@@ -241,69 +275,64 @@ test "if there are fewer than three oxides, all of them are needed" {
 }
 
 test "an amount of zero is a measurement" {
-  expect report_on_beds("""
+  beds = """
     gully,bed,height,SIO2,CaO,MgO,Fe2O3
     Aloe,K80/225,1,75,1,0,5
     Baobab,y,1,75,0.98,0,
-    """)
-    == """
-      2 beds in 2 gullies, matched at a threshold of 0.92
-      Oxides: CaO, Fe2O3, MgO, SIO2
+    """
+  expect Command { beds }.report() == """
+    2 beds in 2 gullies, matched at a threshold of 0.92
+    Oxides: CaO, Fe2O3, MgO, SIO2
 
-      Shared bed order, from the top down
-        Group  Lies above  Lowest score  Beds
-        G1     -           0.990         Aloe/K80/225 = Baobab/y
+    Shared bed order, from the top down
+      Group  Lies above  Lowest score  Beds
+      G1     -           0.990         Aloe/K80/225 = Baobab/y
 
-      Old links: 1 kept, 0 rejected
+    Old links: 1 kept, 0 rejected
 
-      """
+    """
 }
 
 test "an oxide that was measured in no bed isn't needed" {
-  report = report_on_beds("gully,bed,height,FeO,CaO,MgO\nA,x,1,19,,19\nB,y,1,20,,20\n")
+  beds = "gully,bed,height,FeO,CaO,MgO\nA,x,1,19,,19\nB,y,1,20,,20\n"
+  report = Command { beds }.report()
   expect report.contains("\nOxides: FeO, MgO\n\n") and report.contains("0.950         A/x = B/y\n")
 }
 
 test "a score that rounds up to the threshold is said to be just under it" {
-  expect report_on_beds("gully,bed,height,SiO2\nAloe,x,1,75\nBaobab,y,1,74.97\nCroton,z,1,68.98\n")
-    == """
-      3 beds in 3 gullies, matched at a threshold of 0.92
-      Oxides: SiO2
+  beds = "gully,bed,height,SiO2\nAloe,x,1,75\nBaobab,y,1,74.97\nCroton,z,1,68.98\n"
+  expect Command { beds }.report() == """
+    3 beds in 3 gullies, matched at a threshold of 0.92
+    Oxides: SiO2
 
-      Shared bed order, from the top down
-        Group  Lies above  Lowest score  Beds
-        G2     -           -             Croton/z
-        G1     -           1.000         Aloe/x = Baobab/y
+    Shared bed order, from the top down
+      Group  Lies above  Lowest score  Beds
+      G2     -           -             Croton/z
+      G1     -           1.000         Aloe/x = Baobab/y
 
-      Old links: 1 kept, 1 rejected
-        Baobab/y = Croton/z (score 0.920)
-          rejected because it implies Aloe/x = Croton/z, which scores just under 0.92
+    Old links: 1 kept, 1 rejected
+      Baobab/y = Croton/z (score 0.920)
+        rejected because it implies Aloe/x = Croton/z, which scores just under 0.92
 
-      """
+    """
 }
 
-// Returns what the dates add to the report, which otherwise has to stay as it was.
-fn added_by_dates(beds: Str, dates: Str, fossils: Str = "", pins: Str = "") -> Text {
-  Fs.files["dates"] = copy dates.bytes
-  Fs.files["fossils"] = concat(["fossil,gully,height\n", fossils])
-  Fs.files["pins"] = concat(["gully_a,bed_a,gully_b,bed_b\n", pins])
-  without = report_on_beds(beds, ["--fossils", "fossils", "--pins", "pins"])
-  report = report_on_beds(beds, ["--fossils", "fossils", "--pins", "pins", "--dates", "dates"])
-  report.strip_prefix(without) else panic("the dates changed the rest of the report")
+// The end of the report, where the rest has to be as it is without the dates.
+fn added_by_dates(command: Command) -> Text {
+  without = Command { ..command, dates: none }.report()
+  command.report().strip_prefix(without) else panic("the dates changed the rest of the report")
 }
-
-const dates_heading = "gully,bed,age,error\n"
 
 test "a sheet with no dates adds nothing to the report" {
-  expect added_by_dates("gully,bed,height\nAloe,A1,1", dates_heading, "Tusk,Aloe,0.5") == ""
+  beds = "gully,bed,height\nAloe,A1,1"
+  fossils = "fossil,gully,height\nTusk,Aloe,0.5"
+  expect added_by_dates(Command { beds, fossils, dates: "gully,bed,age,error\n" }) == ""
 }
 
 test "a mistake in the dates exits with 1, and names the sheet" {
   (row, problem) = each(("A,A9,1.5,0.05", "there's no bed A/A9"), ("A,x,1.87,", "error is blank"))
-  Fs.files["dates.csv"] = concat([dates_heading, "A,x,1.87,0.02\n", row])
-  Env.arguments = ["beds", "--dates", "dates.csv"]
-  expect main() == 1 and Stdout.out.is_empty()
-  expect Log.lines == ["ashlink: dates.csv: line 3: {problem}"]
+  dates = "gully,bed,age,error\nA,x,1.87,0.02\n{row}"
+  expect Command { beds: two_alike_beds, dates }.mistake() == "dates.csv: line 3: {problem}"
 }
 
 test "a date is carried across a match, and one that the order rules out conflicts" {
@@ -319,8 +348,8 @@ test "a date is carried across a match, and one that the order rules out conflic
     Baobab,B2,2.10,0.05
     Baobab,B2,1.5,0.05
     """
-  fossils = "Tusk,Aloe,0.5"
-  expect added_by_dates(beds, dates, fossils) == """
+  fossils = "fossil,gully,height\nTusk,Aloe,0.5"
+  expect added_by_dates(Command { beds, dates, fossils }) == """
 
     Dates: 2 kept, 1 conflicting
       Baobab/B2 at 2.1 ± 0.05 Ma
@@ -357,9 +386,14 @@ test "dates are carried through pinned groups, and through groups with no date" 
     Croton,C3,1.5,0.05
     Croton,C1,1.7,0.03
     """
-  fossils = "Hippo jaw,Aloe,5.2\nPig molar,Baobab,3.1\nHominin femur,Croton,1.4"
-  pins = "Baobab,B3,Croton,C3\nBaobab,B2,Croton,C3"
-  expect added_by_dates(beds, dates, fossils, pins) == """
+  fossils = """
+    fossil,gully,height
+    Hippo jaw,Aloe,5.2
+    Pig molar,Baobab,3.1
+    Hominin femur,Croton,1.4
+    """
+  pins = "gully_a,bed_a,gully_b,bed_b\nBaobab,B3,Croton,C3\nBaobab,B2,Croton,C3"
+  expect added_by_dates(Command { beds, dates, fossils, pins }) == """
 
     Dates: 3 kept, 0 conflicting
 
@@ -394,8 +428,8 @@ test "groups that the rocks don't order say nothing about each other's ages" {
     0.1,run 7,1,A2,Aloe
     0.1,,3,B2,Baobab
     """
-  fossils = "Rib,Aloe,1.5\nHorn,Baobab,2.5\nTooth,Croton,1\nSkull,Doum,1"
-  expect added_by_dates(beds, dates, fossils) == """
+  fossils = "fossil,gully,height\nRib,Aloe,1.5\nHorn,Baobab,2.5\nTooth,Croton,1\nSkull,Doum,1"
+  expect added_by_dates(Command { beds, dates, fossils }) == """
 
     Dates: 2 kept, 0 conflicting
 
@@ -431,8 +465,8 @@ test "a conflicting date limits nothing, and rules out no later date" {
     Aloe,A2,2.5,0.1
     Aloe,A1,2.2,0.1
     """
-  fossils = "Jaw,Aloe,1.5\nRib,Baobab,1.5"
-  expect added_by_dates(beds, dates, fossils) == """
+  fossils = "fossil,gully,height\nJaw,Aloe,1.5\nRib,Baobab,1.5"
+  expect added_by_dates(Command { beds, dates, fossils }) == """
 
     Dates: 2 kept, 2 conflicting
       Aloe/A1 at 1.5 ± 0.1 Ma
@@ -467,7 +501,7 @@ test "a conflict within a group or a bed names the first kept date that it can't
     Aloe,A1,2.5,0.1
     Aloe,A1,1.85,0.01
     """
-  expect added_by_dates(beds, dates) == """
+  expect added_by_dates(Command { beds, dates }) == """
 
     Dates: 2 kept, 2 conflicting
       Aloe/A1 at 2.5 ± 0.1 Ma
@@ -498,8 +532,8 @@ test "a range includes its ends and stops at 0, and the earlier of tied dates is
     Aloe,A4,0.000001,0.02
     Aloe,A2,0.8,0
     """
-  fossils = "Shell,Aloe,2.5\nFlake,Aloe,4\nBead,Aloe,5"
-  expect added_by_dates(beds, dates, fossils) == """
+  fossils = "fossil,gully,height\nShell,Aloe,2.5\nFlake,Aloe,4\nBead,Aloe,5"
+  expect added_by_dates(Command { beds, dates, fossils }) == """
 
     Dates: 5 kept, 0 conflicting
 
@@ -526,16 +560,9 @@ const two_groups = """
   Baobab,B2,3,13,0.3,2
   """
 
-const names_heading = "gully,bed,name\n"
-
-// Saves each sheet under the name of its option.
-fn report_with(beds: Str, sheets: [(Str, Str)]) -> Text {
-  for (option, sheet) in sheets { Fs.files[option] = copy sheet.bytes }
-  report_on_beds(beds, sheets.flat_map(((option, _)) => ["--{option}", "{option}"]))
-}
-
 test "a group goes by the name of its bed, and the others keep their numbers" {
-  expect report_with(two_groups, [("names", "gully,bed,name\nAloe,A1,KBS")]) == """
+  names = "gully,bed,name\nAloe,A1,KBS"
+  expect Command { beds: two_groups, names }.report() == """
     3 beds in 2 gullies, matched at a threshold of 0.92
     Oxides: Al2O3, CaO, Fe2O3
 
@@ -550,13 +577,14 @@ test "a group goes by the name of its bed, and the others keep their numbers" {
 }
 
 test "a sheet with no names changes nothing" {
-  expect report_with(two_groups, [("names", names_heading)]) == report_on_beds(two_groups)
+  names = "gully,bed,name\n"
+  expect Command { beds: two_groups, names }.report() == Command { beds: two_groups }.report()
 }
 
 test "a group with several names shows each once, in the sheet's order" {
   fossils = "fossil,gully,height\nTusk,Aloe,0.5\nJaw,Baobab,1"
   names = "gully,bed,name\nBaobab,B1,KBS\nAloe,A1,H2\nAloe,A1,KBS"
-  expect report_with(two_groups, [("fossils", fossils), ("names", names)]) == """
+  expect Command { beds: two_groups, fossils, names }.report() == """
     3 beds in 2 gullies, matched at a threshold of 0.92
     Oxides: Al2O3, CaO, Fe2O3
 
@@ -578,7 +606,7 @@ test "a group with several names shows each once, in the sheet's order" {
 test "the group ages go by name too" {
   dates = "gully,bed,age,error\nAloe,A1,1.87,0.02"
   names = "Name,note,BED,Gully\n  Lower Okote ,grey,B2,Baobab\n,,,\nKBS,,A1,Aloe"
-  expect report_with(two_groups, [("dates", dates), ("names", names)]) == """
+  expect Command { beds: two_groups, dates, names }.report() == """
     3 beds in 2 gullies, matched at a threshold of 0.92
     Oxides: Al2O3, CaO, Fe2O3
 
@@ -602,7 +630,7 @@ test "the group ages go by name too" {
 test "one name on two groups doesn't put a tuff above itself" {
   fossils = "fossil,gully,height\nJaw,Baobab,2"
   names = "gully,bed,name\nAloe,A1,KBS\nBaobab,B2,KBS"
-  expect report_with(two_groups, [("fossils", fossils), ("names", names)]) == """
+  expect Command { beds: two_groups, fossils, names }.report() == """
     3 beds in 2 gullies, matched at a threshold of 0.92
     Oxides: Al2O3, CaO, Fe2O3
 
@@ -626,10 +654,8 @@ test "a mistake in the names exits with 1, and names the sheet" {
     ("A,x, ", "name is blank"),
     (`A,x,"Okote, lower"`, `the name "Okote, lower" has a comma in it`),
   )
-  Fs.files["names.csv"] = concat([names_heading, row])
-  Env.arguments = ["beds", "--names", "names.csv"]
-  expect main() == 1 and Stdout.out.is_empty()
-  expect Log.lines == ["ashlink: names.csv: line 2: {problem}"]
+  names = "gully,bed,name\n{row}"
+  expect Command { beds: two_alike_beds, names }.mistake() == "names.csv: line 2: {problem}"
 }
 
 test "names that would put a tuff above itself are a mistake in the sheet" {
@@ -645,17 +671,15 @@ test "names that would put a tuff above itself are a mistake in the sheet" {
     ("Baobab,B1,-", `line 2: the name "-" would read as no group`),
     ("Baobab,B1,\u{200b}", `line 2: the name "<U+200B>" would read as no group`),
   )
-  Fs.files["beds"] = copy two_groups.bytes
-  Fs.files["names.csv"] = concat([names_heading, rows])
-  Env.arguments = ["beds", "--names", "names.csv"]
-  expect main() == 1 and Stdout.out.is_empty()
-  expect Log.lines == ["ashlink: names.csv: {problem}"]
+  names = "gully,bed,name\n{rows}"
+  expect Command { beds: two_groups, names }.mistake() == "names.csv: {problem}"
 }
 
 test "names and notes that only come close to a mistake are read" {
   beds = "gully,bed,height,SiO2,CaO,FeO,note\n1 11,x,1,70,1,2,\"grey,\nfine\"\n"
     + "1 11,y,2,60,3,6,\"\"\"\"\n11 1,x,1,70,1,2,\"\"\"\"\n"
-  expect report_with(beds, [("names", "gully,bed,name\n1 11,x,KBS-2\n1 11,y,kbs-2\n")]) == """
+  names = "gully,bed,name\n1 11,x,KBS-2\n1 11,y,kbs-2\n"
+  expect Command { beds, names }.report() == """
     3 beds in 2 gullies, matched at a threshold of 0.92
     Oxides: CaO, FeO, SiO2
     Not used: note
@@ -671,7 +695,8 @@ test "names and notes that only come close to a mistake are read" {
 }
 
 test "a group's name can't put control characters in the report" {
-  report = report_with(two_groups, [("names", "gully,bed,name\nAloe,A1,\"K\nB\u{1b}S\"")])
+  names = "gully,bed,name\nAloe,A1,\"K\nB\u{1b}S\""
+  report = Command { beds: two_groups, names }.report()
   expect report.count("K\u{fffd}B\u{fffd}S") == 2 and not report.contains("\u{1b}")
 }
 
@@ -687,7 +712,7 @@ const old_ash_beside_a_widespread_one = """
 test "a bed that's drawn away from its twin is listed to check" {
   fossils = "fossil,gully,height\njaw,B,1"
   dates = "gully,bed,age,error\nA,old,1.9,0.01\nA,young,1.5,0.01"
-  report = report_with(old_ash_beside_a_widespread_one, [("fossils", fossils), ("dates", dates)])
+  report = Command { beds: old_ash_beside_a_widespread_one, fossils, dates }.report()
   expect report == """
     5 beds in 4 gullies, matched at a threshold of 0.92
     Oxides: CaO, FeO, SiO2
@@ -732,7 +757,8 @@ test "a tie is listed to check, unless a kept pin names the bed" {
     A,middle,2,70,1,2
     A,old,1,70,1,2
     """
-  expect report_with(beds, [("pins", "gully_a,bed_a,gully_b,bed_b\nA,old,C,y")]) == """
+  pins = "gully_a,bed_a,gully_b,bed_b\nA,old,C,y"
+  expect Command { beds, pins }.report() == """
     6 beds in 4 gullies, matched at a threshold of 0.92
     Oxides: CaO, FeO, SiO2
 
@@ -755,77 +781,72 @@ test "a tie is listed to check, unless a kept pin names the bed" {
 
 test "a pin settles a doubtful match" {
   pins = "gully_a,bed_a,gully_b,bed_b\nA,old,B,old"
-  report = report_with(old_ash_beside_a_widespread_one, [("pins", pins)])
+  report = Command { beds: old_ash_beside_a_widespread_one, pins }.report()
   expect report.contains("  A/old = B/old\n") and not report.contains("Matches to check")
 }
 
 test "scores that only tie once they're rounded raise no doubt" {
-  report = report_on_beds("gully,bed,height,SiO2\nA,old,1,75\nA,young,2,74.99\nB,x,1,75")
+  beds = "gully,bed,height,SiO2\nA,old,1,75\nA,young,2,74.99\nB,x,1,75"
+  report = Command { beds }.report()
   expect report.contains("  A/old = B/x\n") and not report.contains("Matches to check")
 }
 
 test "a sheet may have no beds" {
-  Env.arguments = ["no-beds"]
-  expect main() == 0 and Stdout.out.starts_with("0 beds in 0 gullies")
+  expect Command { beds: "gully,bed,height\n" }.report().starts_with("0 beds in 0 gullies")
 }
 
 test "a mistake in a sheet exits with 1, and prints no report" {
-  Env.arguments = ["no-beds", "--pins", "pins"]
-  expect main() == 1 and Stdout.out.is_empty()
-  expect Log.lines == ["ashlink: pins: line 2: there's no bed A/x"]
+  expect Command { beds: "gully,bed,height\n", pins: pin_between_them }.mistake()
+    == "pins.csv: line 2: there's no bed A/x"
 }
 
 test "two beds that would print alike are a mistake in the sheet" {
-  Fs.files["beds"] = copy "gully,bed,height,SiO2\nA/b,x,1,75\nA,b/x,1,74.97\n".bytes
-  Env.arguments = ["beds"]
-  expect main() == 1 and Stdout.out.is_empty()
-  expect Log.lines == ["ashlink: beds: beds in the gullies A/b and A would both print as A/b/x"]
+  expect Command { beds: "gully,bed,height,SiO2\nA/b,x,1,75\nA,b/x,1,74.97\n" }.mistake()
+    == "beds.csv: beds in the gullies A/b and A would both print as A/b/x"
 }
 
 test "a missing space doesn't make two gullies of one" {
-  Fs.files["beds"] = copy """
+  beds = """
     gully,bed,height,SiO2,CaO,FeO
     Area 103,T1,1,70,1,2
     Area 103,T2,2,60,3,6
     Area103,T3,3,70,1,2
-    """.bytes
-  Env.arguments = ["beds"]
-  expect main() == 1 and Stdout.out.is_empty()
-  expect Log.lines == ["ashlink: beds: line 4: the gully Area103 is spelled Area 103 elsewhere"]
+    """
+  expect Command { beds }.mistake()
+    == "beds.csv: line 4: the gully Area103 is spelled Area 103 elsewhere"
 }
 
 test "ditto marks don't lose a row" {
-  Fs.files["beds"] = copy """
+  beds = """
     gully,bed,height,SiO2,CaO,FeO,note
     A,1,1,70,1,2,grey
     A,2,2,60,2,3,"
     A,3,3,50,3,4,"
     A,4,4,40,4,5,white
-    """.bytes
-  Env.arguments = ["beds"]
-  expect main() == 1 and Stdout.out.is_empty()
-  expect Log.lines == [
-    "ashlink: beds: line 3: a quote opens a cell that runs on into the next line. "
-      + "If it's a ditto mark, write the value out",
-  ]
+    """
+  expect Command { beds }.mistake()
+    == "beds.csv: line 3: a quote opens a cell that runs on into the next line. "
+      + "If it's a ditto mark, write the value out"
 }
 
 test "a missing file exits with 2" {
-  Env.arguments = ["beds", "--fossils", "lost"]
-  expect main() == 2 and Log.lines == [`ashlink: "lost": no such file or folder`]
+  expect Command { beds: two_alike_beds, options: ["--fossils", "lost.csv"] }.refusal(2)
+    == `"lost.csv": no such file or folder`
 }
 
 test "a threshold that isn't a score exits with 2" {
-  Env.arguments = ["beds", "--threshold", each("92", "-0.1", "nan")]
-  expect main() == 2 and Stdout.out.is_empty()
+  options: List<Text> = ["--threshold", each("92", "-0.1", "nan")]
+  expect Command { beds: two_alike_beds, options }.refusal(2).contains("--threshold")
 }
 
 test "a second sheet of pins doesn't drop the first" {
-  Fs.files["mine.csv"] = copy "gully_a,bed_a,gully_b,bed_b\nA,x,B,y\n".bytes
-  Fs.files["yours.csv"] = copy "gully_a,bed_a,gully_b,bed_b\n".bytes
-  Env.arguments = ["beds", "--pins", "mine.csv", "--pins", "yours.csv"]
-  expect main() == 2 and Stdout.out.is_empty()
-  expect Log.lines == ["ashlink: --pins was given twice (see --help)"]
+  command = Command {
+    beds: two_alike_beds,
+    pins: pin_between_them,
+    options: ["--pins", "yours.csv"],
+  }
+
+  expect command.refusal(2) == "--pins was given twice (see --help)"
 }
 
 test "no option may be given twice, even with the same value" {
@@ -837,21 +858,15 @@ test "no option may be given twice, even with the same value" {
     ("--threshold", "0.92"),
     ("--oxides", "FeO"),
   )
-  Env.arguments = [option, value, "beds"]
-  if each(false, true) {
-    Env.arguments.extend([option, value])
-  } else {
-    Env.arguments.push("{option}={value}")
-  }
-
-  expect main() == 2 and Stdout.out.is_empty()
-  expect Log.lines == ["ashlink: {option} was given twice (see --help)"]
+  again: List<Text> = each([option, value], ["{option}={value}"])
+  command = Command { beds: two_alike_beds, leading_options: [option, value], options: again }
+  expect command.refusal(2) == "{option} was given twice (see --help)"
 }
 
 test "a wrong answer from the old module exits with 4" {
-  Env.arguments = ["beds"]
   OldModule.compare.answer_next(Comparison { scores: [[95.0]], links: [] })
-  expect main() == 4 and Stdout.out.is_empty()
+  expect Command { beds: two_alike_beds }.refusal(4)
+    == "the old module gave an impossible score or link"
 }
 
 type BrokenModule {}
@@ -863,8 +878,7 @@ BrokenModule is OldModule {
 }
 
 test "an exception in the old module exits with 4" with OldModule = BrokenModule {} {
-  Env.arguments = ["beds"]
-  expect main() == 4 and Log.lines == ["ashlink: the old module failed: KeyError"]
+  expect Command { beds: two_alike_beds }.refusal(4) == "the old module failed: KeyError"
 }
 
 // A call into Python panics if the module exits or is killed, or if its answer has the wrong type.
@@ -878,40 +892,25 @@ CrashingModule is OldModule {
 
 test "a crash in the old module exits with 4" with OldModule = CrashingModule {} {
   sim.allow_panics(1)
-  Env.arguments = ["beds"]
-  expect main() == 4 and Stdout.out.is_empty()
-  expect Log.lines == ["ashlink: the old module stopped, or gave the wrong kind of answer"]
-}
-
-fn report_on(survey: Survey) -> Text {
-  Fs.files["beds"] = survey.beds_sheet().into_bytes()
-  Fs.files["pins"] = survey.pins_sheet().into_bytes()
-  Fs.files["fossils"] = survey.fossils_sheet().into_bytes()
-  Fs.files["dates"] = survey.dates_sheet().into_bytes()
-  Fs.files["names"] = survey.names_sheet().into_bytes()
-  Env.arguments = [
-    "beds", "--pins", "pins", "--fossils", "fossils", "--dates", "dates", "--names", "names",
-  ]
-  Stdout.out.clear()
-  with OldModule = survey { expect main() == 0 }
-  Stdout.out.utf8_lossy()
+  expect Command { beds: two_alike_beds }.refusal(4)
+    == "the old module stopped, or gave the wrong kind of answer"
 }
 
 test "all that the report says is true of the sheets and the old module's answers" (seed: u32) {
   var rng = random.new(seed)
   survey = Survey.drawn(edit rng)
-  expect_true_report(report_on(survey), survey)
+  expect_true_report(survey.report(), survey)
 }
 
 test "dates only add to the end of the report" (seed: u32) {
   var rng = random.new(seed)
   survey = Survey.drawn(edit rng)
-  before_dates = report_on(survey).cut_text("\nDates: ").0
-  expect before_dates == report_on(Survey { ..survey, dates: [] })
+  before_dates = survey.report().cut_text("\nDates: ").0
+  expect before_dates == Survey { ..survey, dates: [] }.report()
 }
 
 test "names change nothing but what the groups are called, and do so throughout" (seed: u32) {
   var rng = random.new(seed)
   survey = Survey.drawn(edit rng)
-  expect_only_renamed(report_on(survey), report_on(Survey { ..survey, names: [] }))
+  expect_only_renamed(survey.report(), Survey { ..survey, names: [] }.report())
 }

@@ -1,6 +1,7 @@
 // Made-up surveys, as the sheets and the old module would give them. This uses none of the
 // program's own types, so that a test can judge a printed report by the survey alone.
 import random { Rng }
+import ./main { Command }
 import ./old_module { Comparison, OldModule }
 import ./site { Analysis }
 
@@ -130,8 +131,21 @@ fn Survey.add_scores(edit self, edit rng: Rng) {
   }
 }
 
+// What the command prints for these sheets, with the survey standing in for the old module.
+pub fn Survey.report(self) -> Text {
+  command = Command {
+    beds: @beds_sheet(),
+    fossils: @fossils_sheet(),
+    pins: @pins_sheet(),
+    dates: @dates_sheet(),
+    names: @names_sheet(),
+  }
+
+  with OldModule = self { command.report() }
+}
+
 // Each of a bed's amounts is its position, by which the old module knows it.
-pub fn Survey.beds_sheet(self) -> Text {
+fn Survey.beds_sheet(self) -> Text {
   var sheet = "gully,bed,height,{oxide_columns.join(",")}\n"
   for at, bed in @beds {
     amounts: List<Text> =
@@ -142,7 +156,7 @@ pub fn Survey.beds_sheet(self) -> Text {
   sheet
 }
 
-pub fn Survey.pins_sheet(self) -> Text {
+fn Survey.pins_sheet(self) -> Text {
   var sheet = "gully_a,bed_a,gully_b,bed_b\n"
   for pin in @pins {
     (a, b) = (@beds[pin.a], @beds[pin.b])
@@ -152,12 +166,12 @@ pub fn Survey.pins_sheet(self) -> Text {
   sheet
 }
 
-pub fn Survey.fossils_sheet(self) -> Text {
+fn Survey.fossils_sheet(self) -> Text {
   "fossil,gully,height\n"
     + @fossils.map(each => "{each.name},{each.gully},{each.metres()}\n").join("")
 }
 
-pub fn Survey.dates_sheet(self) -> Text {
+fn Survey.dates_sheet(self) -> Text {
   var sheet = "gully,bed,age,error\n"
   for date in @dates {
     bed = @beds[date.bed]
@@ -167,7 +181,7 @@ pub fn Survey.dates_sheet(self) -> Text {
   sheet
 }
 
-pub fn Survey.names_sheet(self) -> Text {
+fn Survey.names_sheet(self) -> Text {
   "gully,bed,name\n"
     + @names.map(each => "{@beds[each.bed].gully},{@beds[each.bed].name},{each.name}\n").join("")
 }
