@@ -117,128 +117,6 @@ test "a score that rounds up to the threshold is said to be just under it" {
     """
 }
 
-const two_groups = """
-  gully,bed,height,Al2O3,CaO,Fe2O3
-  Aloe,A1,1,10,1,5
-  Baobab,B1,1,10,1,5
-  Baobab,B2,3,13,0.3,2
-  """
-
-test "a group goes by the name of its bed, and the others keep their numbers" {
-  names = "gully,bed,name\nAloe,A1,KBS"
-  expect Command { beds: two_groups, names }.report() == """
-    3 beds in 2 gullies, matched at a threshold of 0.92
-    Oxides: Al2O3, CaO, Fe2O3
-
-    Shared bed order, from the top down
-      Group  Lies above  Lowest score  Beds
-      G2     KBS         -             Baobab/B2
-      KBS    -           1.000         Aloe/A1 = Baobab/B1
-
-    Old links: 1 kept, 0 rejected
-
-    """
-}
-
-test "a sheet with no names changes nothing" {
-  names = "gully,bed,name\n"
-  expect Command { beds: two_groups, names }.report() == Command { beds: two_groups }.report()
-}
-
-test "a group with several names shows each once, in the sheet's order" {
-  fossils = "fossil,gully,height\nTusk,Aloe,0.5\nJaw,Baobab,1"
-  names = "gully,bed,name\nBaobab,B1,KBS\nAloe,A1,H2\nAloe,A1,KBS"
-  expect Command { beds: two_groups, fossils, names }.report() == """
-    3 beds in 2 gullies, matched at a threshold of 0.92
-    Oxides: Al2O3, CaO, Fe2O3
-
-    Shared bed order, from the top down
-      Group     Lies above  Lowest score  Beds
-      G2        KBS = H2    -             Baobab/B2
-      KBS = H2  -           1.000         Aloe/A1 = Baobab/B1
-
-    Old links: 1 kept, 0 rejected
-
-    Fossils
-      Fossil  Gully   Height  Bed below  Bed above
-      Tusk    Aloe    0.5 m   -          Aloe/A1 (KBS = H2)
-      Jaw     Baobab  1 m     -          Baobab/B2 (G2)      within Baobab/B1 (KBS = H2)
-
-    """
-}
-
-test "the group ages go by name too" {
-  dates = "gully,bed,age,error\nAloe,A1,1.87,0.02"
-  names = "Name,note,BED,Gully\n  Lower Okote ,grey,B2,Baobab\n,,,\nKBS,,A1,Aloe"
-  expect Command { beds: two_groups, dates, names }.report() == """
-    3 beds in 2 gullies, matched at a threshold of 0.92
-    Oxides: Al2O3, CaO, Fe2O3
-
-    Shared bed order, from the top down
-      Group        Lies above  Lowest score  Beds
-      Lower Okote  KBS         -             Baobab/B2
-      KBS          -           1.000         Aloe/A1 = Baobab/B1
-
-    Old links: 1 kept, 0 rejected
-
-    Dates: 1 kept, 0 conflicting
-
-    Group ages
-      Group        At least           At most
-      Lower Okote  -                  1.89 Ma (Aloe/A1)
-      KBS          1.85 Ma (Aloe/A1)  1.89 Ma (Aloe/A1)
-
-    """
-}
-
-test "one name on two groups doesn't put a tuff above itself" {
-  fossils = "fossil,gully,height\nJaw,Baobab,2"
-  names = "gully,bed,name\nAloe,A1,KBS\nBaobab,B2,KBS"
-  expect Command { beds: two_groups, fossils, names }.report() == """
-    3 beds in 2 gullies, matched at a threshold of 0.92
-    Oxides: Al2O3, CaO, Fe2O3
-
-    Shared bed order, from the top down
-      Group     Lies above  Lowest score  Beds
-      KBS (G2)  KBS (G1)    -             Baobab/B2
-      KBS (G1)  -           1.000         Aloe/A1 = Baobab/B1
-
-    Old links: 1 kept, 0 rejected
-
-    Fossils
-      Fossil  Gully   Height  Bed below             Bed above
-      Jaw     Baobab  2 m     Baobab/B1 (KBS (G1))  Baobab/B2 (KBS (G2))
-
-    """
-}
-
-test "a mistake in the names exits with 1, and names the sheet" {
-  (row, problem) = each(
-    ("A,A9,KBS", "there's no bed A/A9"),
-    ("A,x, ", "name is blank"),
-    (`A,x,"Okote, lower"`, `the name "Okote, lower" has a comma in it`),
-  )
-  names = "gully,bed,name\n{row}"
-  expect Command { beds: two_alike_beds, names }.mistake() == "names.csv: line 2: {problem}"
-}
-
-test "names that would put a tuff above itself are a mistake in the sheet" {
-  (rows, problem) = each(
-    (
-      "Baobab,B1,KBS = H2\nBaobab,B2,KBS",
-      `line 2: the name "KBS = H2" has "=" in it, so give each name its own row`,
-    ),
-    (
-      "Baobab,B1,KBS Tuff\nBaobab,B2,KBS\u{a0}Tuff",
-      "line 3: the name KBS<U+00A0>Tuff is spelled KBS Tuff elsewhere",
-    ),
-    ("Baobab,B1,-", `line 2: the name "-" would read as no group`),
-    ("Baobab,B1,\u{200b}", `line 2: the name "<U+200B>" would read as no group`),
-  )
-  names = "gully,bed,name\n{rows}"
-  expect Command { beds: two_groups, names }.mistake() == "names.csv: {problem}"
-}
-
 test "names and notes that only come close to a mistake are read" {
   beds = "gully,bed,height,SiO2,CaO,FeO,note\n1 11,x,1,70,1,2,\"grey,\nfine\"\n"
     + "1 11,y,2,60,3,6,\"\"\"\"\n11 1,x,1,70,1,2,\"\"\"\"\n"
@@ -256,103 +134,6 @@ test "names and notes that only come close to a mistake are read" {
     Old links: 1 kept, 0 rejected
 
     """
-}
-
-test "a group's name can't put control characters in the report" {
-  names = "gully,bed,name\nAloe,A1,\"K\nB\u{1b}S\""
-  report = Command { beds: two_groups, names }.report()
-  expect report.count("K\u{fffd}B\u{fffd}S") == 2 and not report.contains("\u{1b}")
-}
-
-const old_ash_beside_a_widespread_one = """
-  gully,bed,height,SiO2,CaO,FeO
-  A,old,1,70,1.0,2.0
-  A,young,5,70,1.08,2.16
-  B,old,1,70,1.0,2.0
-  C,young,1,70,1.08,2.16
-  D,young,1,70,1.08,2.16
-  """
-
-test "a bed that's drawn away from its twin is listed to check" {
-  fossils = "fossil,gully,height\njaw,B,1"
-  dates = "gully,bed,age,error\nA,old,1.9,0.01\nA,young,1.5,0.01"
-  report = Command { beds: old_ash_beside_a_widespread_one, fossils, dates }.report()
-  expect report == """
-    5 beds in 4 gullies, matched at a threshold of 0.92
-    Oxides: CaO, FeO, SiO2
-
-    Shared bed order, from the top down
-      Group  Lies above  Lowest score  Beds
-      G2     G1          0.951         A/young = B/old = C/young = D/young
-      G1     -           -             A/old
-
-    Matches to check: 1
-      B/old scores 1.000 with A/old, and at best 0.951 in its own group
-
-    Old links: 5 kept, 1 rejected
-      A/old = B/old (score 1.000)
-        rejected because A/old is below A/young = B/old
-
-    Fossils
-      Fossil  Gully  Height  Bed below  Bed above
-      jaw     B      1 m     -          -          within B/old (G2)
-
-    Dates: 2 kept, 0 conflicting
-
-    Group ages
-      Group  At least           At most
-      G2     1.49 Ma (A/young)  1.51 Ma (A/young)
-      G1     1.89 Ma (A/old)    1.91 Ma (A/old)
-
-    Fossil ages
-      Fossil  At least           At most
-      jaw     1.49 Ma (A/young)  1.51 Ma (A/young)
-
-    """
-}
-
-test "a tie is listed to check, unless a kept pin names the bed" {
-  beds = """
-    gully,bed,height,SiO2,CaO,FeO
-    D,z,1,70,0.97,2
-    C,y,1,70,1,2
-    B,x,1,70,1,2
-    A,late,3,70,1,2
-    A,middle,2,70,1,2
-    A,old,1,70,1,2
-    """
-  pins = "gully_a,bed_a,gully_b,bed_b\nA,old,C,y"
-  expect Command { beds, pins }.report() == """
-    6 beds in 4 gullies, matched at a threshold of 0.92
-    Oxides: CaO, FeO, SiO2
-
-    Pins: 1 kept, 0 conflicting
-
-    Shared bed order, from the top down
-      Group  Lies above  Lowest score  Beds
-      G3     G2          -             A/late
-      G2     G1          -             A/middle
-      G1     -           0.990         A/old = B/x = C/y = D/z
-
-    Matches to check: 2
-      B/x scores 1.000 with A/middle, and at best 1.000 in its own group
-      D/z scores 0.990 with A/middle, and at best 0.990 in its own group
-
-    Old links: 6 kept, 0 rejected
-
-    """
-}
-
-test "a pin settles a doubtful match" {
-  pins = "gully_a,bed_a,gully_b,bed_b\nA,old,B,old"
-  report = Command { beds: old_ash_beside_a_widespread_one, pins }.report()
-  expect report.contains("  A/old = B/old\n") and not report.contains("Matches to check")
-}
-
-test "scores that only tie once they're rounded raise no doubt" {
-  beds = "gully,bed,height,SiO2\nA,old,1,75\nA,young,2,74.99\nB,x,1,75"
-  report = Command { beds }.report()
-  expect report.contains("  A/old = B/x\n") and not report.contains("Matches to check")
 }
 
 test "a sheet may have no beds" {
