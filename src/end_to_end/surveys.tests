@@ -1,9 +1,9 @@
 // Made-up surveys, as the sheets and the old module would give them. This uses none of the
 // program's own types, so that a test can judge a printed report by the survey alone.
 import random { Rng }
-import ./main { Command }
-import ./old_module { Comparison, OldModule }
-import ./site { Analysis }
+import ../main { Command }
+import ../old_module { Comparison, OldModule }
+import ../site { Analysis }
 
 // A bed or a fossil. Heights are in half metres.
 pub data Find { gully: Text, name: Text, height: Int }
