@@ -80,6 +80,36 @@ test "a tie is listed to check, unless a kept pin names the bed" {
     """
 }
 
+test "a conflicting pin doesn't settle a doubt, and a pinned bed can still be the outside one" {
+  beds = """
+    gully,bed,height,SiO2,CaO,FeO
+    A,old,1,70,1,2
+    A,young,2,70,1,2
+    B,x,1,70,1,2
+    B,y,2,60,3,6
+    """
+  pins = "gully_a,bed_a,gully_b,bed_b\nB,y,B,x\nA,young,B,y\nB,y,A,young\n"
+  expect Command { beds, pins }.report() == """
+    4 beds in 2 gullies, matched at a threshold of 0.92
+    Oxides: CaO, FeO, SiO2
+
+    Pins: 2 kept, 1 conflicting
+      B/y = B/x
+        conflicts because B/x is below B/y
+
+    Shared bed order, from the top down
+      Group  Lies above  Lowest score  Beds
+      G2     G1          0.508         A/young = B/y
+      G1     -           1.000         A/old = B/x
+
+    Matches to check: 1
+      B/x scores 1.000 with A/young, and at best 1.000 in its own group
+
+    Old links: 1 kept, 0 rejected
+
+    """
+}
+
 test "a pin settles a doubtful match" {
   pins = "gully_a,bed_a,gully_b,bed_b\nA,old,B,old"
   report = Command { beds: old_ash_beside_a_widespread_one, pins }.report()

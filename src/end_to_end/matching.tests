@@ -13,6 +13,29 @@ test "the threshold applies to both the old links and the new" {
   expect report.ends_with("Old links: 0 kept, 0 rejected\n")
 }
 
+test "a link is rejected if it implies a score below the chosen threshold" {
+  beds = """
+    gully,bed,height,SiO2,CaO,FeO
+    A,x,1,70,1,2
+    B,y,1,70,0.95,1.9
+    C,z,1,70,0.9,1.8
+    """
+  expect Command { beds, options: ["--threshold", "0.96"] }.report() == """
+    3 beds in 3 gullies, matched at a threshold of 0.96
+    Oxides: CaO, FeO, SiO2
+
+    Shared bed order, from the top down
+      Group  Lies above  Lowest score  Beds
+      G2     -           -             C/z
+      G1     -           0.967         A/x = B/y
+
+    Old links: 1 kept, 1 rejected
+      B/y = C/z (score 0.965)
+        rejected because it implies A/x = C/z, which scores only 0.933
+
+    """
+}
+
 test "a score that rounds up to the threshold is said to be just under it" {
   beds = "gully,bed,height,SiO2\nAloe,x,1,75\nBaobab,y,1,74.97\nCroton,z,1,68.98\n"
   expect Command { beds }.report() == """

@@ -96,6 +96,45 @@ test "one name on two groups doesn't put a tuff above itself" {
     """
 }
 
+test "a group with two names, one of them shared, keeps its number in every part" {
+  beds = """
+    gully,bed,height,SiO2,CaO,FeO
+    Aloe,A1,1,70,1,2
+    Baobab,B1,1,70,1,2
+    Baobab,B2,3,60,3,6
+    """
+  fossils = "fossil,gully,height\nJaw,Baobab,2\n"
+  dates = "gully,bed,age,error\nAloe,A1,1.87,0.02\n"
+  names = "gully,bed,name\nAloe,A1,KBS\nBaobab,B1,H2\nBaobab,B2,KBS\n"
+  expect Command { beds, fossils, dates, names }.report() == """
+    3 beds in 2 gullies, matched at a threshold of 0.92
+    Oxides: CaO, FeO, SiO2
+
+    Shared bed order, from the top down
+      Group          Lies above     Lowest score  Beds
+      KBS (G2)       KBS = H2 (G1)  -             Baobab/B2
+      KBS = H2 (G1)  -              1.000         Aloe/A1 = Baobab/B1
+
+    Old links: 1 kept, 0 rejected
+
+    Fossils
+      Fossil  Gully   Height  Bed below                  Bed above
+      Jaw     Baobab  2 m     Baobab/B1 (KBS = H2 (G1))  Baobab/B2 (KBS (G2))
+
+    Dates: 1 kept, 0 conflicting
+
+    Group ages
+      Group          At least           At most
+      KBS (G2)       -                  1.89 Ma (Aloe/A1)
+      KBS = H2 (G1)  1.85 Ma (Aloe/A1)  1.89 Ma (Aloe/A1)
+
+    Fossil ages
+      Fossil  At least  At most
+      Jaw     -         1.89 Ma (Aloe/A1)
+
+    """
+}
+
 test "a group's name can't put control characters in the report" {
   names = "gully,bed,name\nAloe,A1,\"K\nB\u{1b}S\""
   report = Command { beds: two_groups, names }.report()

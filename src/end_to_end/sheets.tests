@@ -5,6 +5,28 @@ test "a sheet may have no beds" {
   expect Command { beds: "gully,bed,height\n" }.report().starts_with("0 beds in 0 gullies")
 }
 
+test "sheets are read as a spreadsheet saves them, with heights below the datum" {
+  beds = "\u{feff}Height, Gully ,FeO,BED,CaO,MnO,SiO2,\r\n,,,,,,,\r\n"
+    + "-0.5,Aloe,6,A2,3,,60,\r\n-10, Aloe ,2,A1,1,,70,\r\n\r\n0,Baobab,2,B1,0.97,,70,\r\n"
+  fossils = "Gully,finder,HEIGHT,fossil\r\nAloe,KK,-2.250,Rib\r\n"
+  expect Command { beds, fossils }.report() == """
+    3 beds in 2 gullies, matched at a threshold of 0.92
+    Oxides: CaO, FeO, SiO2
+
+    Shared bed order, from the top down
+      Group  Lies above  Lowest score  Beds
+      G2     G1          -             Aloe/A2
+      G1     -           0.990         Aloe/A1 = Baobab/B1
+
+    Old links: 1 kept, 0 rejected
+
+    Fossils
+      Fossil  Gully  Height   Bed below     Bed above
+      Rib     Aloe   -2.25 m  Aloe/A1 (G1)  Aloe/A2 (G2)
+
+    """
+}
+
 test "names and notes that only come close to a mistake are read" {
   beds = "gully,bed,height,SiO2,CaO,FeO,note\n1 11,x,1,70,1,2,\"grey,\nfine\"\n"
     + "1 11,y,2,60,3,6,\"\"\"\"\n11 1,x,1,70,1,2,\"\"\"\"\n"
@@ -27,6 +49,17 @@ test "names and notes that only come close to a mistake are read" {
 test "a mistake in a sheet exits with 1, and prints no report" {
   expect Command { beds: "gully,bed,height\n", pins: pin_between_them }.mistake()
     == "pins.csv: line 2: there's no bed A/x"
+}
+
+test "two beds at one height are a mistake, however it was written" {
+  beds = "gully,bed,height,SiO2,CaO,FeO\nAloe,A1,1,70,1,2\nAloe,A2,1.000,60,3,6\n"
+  expect Command { beds }.mistake() == "beds.csv: Aloe/A1 and Aloe/A2 are at the same height"
+}
+
+test "a short row is a mistake, and blank lines count towards its line's number" {
+  beds = "gully,bed,height,SiO2,CaO,FeO\nAloe,A1,1,70,1,2\n\nAloe,A2,2,60,3\n"
+  expect Command { beds }.mistake()
+    == "beds.csv: line 4: a row has a different number of cells than the header"
 }
 
 test "two beds that would print alike are a mistake in the sheet" {
