@@ -10,6 +10,10 @@ import ./spelling { Spellings, letters_of, spelled_out }
 
 pub data Mistake { message: Text }
 
+fn Mistake.on_line(line: Size, problem: Str) -> Mistake {
+  Mistake { message: "line {line}: {problem}" }
+}
+
 const bed_columns: List<Text> = ["gully", "bed", "height"]
 
 const default_oxides: List<Text> = [
@@ -129,21 +133,16 @@ type Row { line: Size, cells: Map<Text, Text> }
 // `columns` has only those with a name.
 type Sheet { columns: List<Text>, rows: List<Row> }
 
+// This finds the headings itself, since csv.named_reader wouldn't skip every blank row.
 fn Sheet.read(text: Str, required: [Text]) -> Sheet {
   if dittos.first_line(text) is some(line) {
-    fail Mistake {
-      message: "line {line}: a quote opens a cell that runs on into the next line. "
+    fail Mistake.on_line(
+      line,
+      "a quote opens a cell that runs on into the next line. "
         + "If it's a ditto mark, write the value out",
-    }
+    )
   }
 
-  Sheet.parse(text, required) catch csv.ParseError(e) {
-    fail Mistake { message: "line {e.line}: {e.kind.message()}" }
-  }
-}
-
-// This finds the headings itself, since csv.named_reader wouldn't skip every blank row.
-fn Sheet.parse(text: Str, required: [Text]) -> Sheet {
   var reader = csv.reader(text, ',')
   headings = next_cells(edit reader) else []
   names: List<Text> = headings.map(heading => {
@@ -152,7 +151,7 @@ fn Sheet.parse(text: Str, required: [Text]) -> Sheet {
 
   named = names.filter(name => not name.is_empty())
   if Set.of(named).size < named.size {
-    fail csv.ParseError { line: reader.line, kind: :duplicate_column }
+    fail Mistake.on_line(reader.line, "two columns have the same name")
   }
 
   for name in required {
@@ -162,7 +161,7 @@ fn Sheet.parse(text: Str, required: [Text]) -> Sheet {
   var rows = List<Row>()
   while next_cells(edit reader) is some(cells) {
     if cells.size != names.size {
-      fail csv.ParseError { line: reader.line, kind: :wrong_cell_count }
+      fail Mistake.on_line(reader.line, "a row has a different number of cells than the header")
     }
 
     var row = Row { line: reader.line, cells: Map() }
@@ -180,15 +179,15 @@ fn Sheet.parse(text: Str, required: [Text]) -> Sheet {
 
 // The trimmed cells of the next row that isn't blank.
 fn next_cells(edit reader: csv.Reader) -> List<Text>? {
-  while reader.next() {
+  loop {
+    has_row = reader.next() catch e { fail Mistake.on_line(e.line, "{e.kind.message()}") }
+    if not has_row { return none }
     cells = reader.row.map(cell => "{unicode.trim(cell)}")
     if cells.any(cell => not cell.is_empty()) { return cells }
   }
-
-  none
 }
 
-fn Row.mistake(self, problem: Str) -> Mistake { Mistake { message: "line {@line}: {problem}" } }
+fn Row.mistake(self, problem: Str) -> Mistake { Mistake.on_line(@line, problem) }
 
 fn Row.text(self, column: Str) -> Text {
   @cells.get(column) else fail @mistake("{column} is blank")

@@ -44,6 +44,10 @@ test "a row has to be as wide as the headings, and no heading may repeat" {
   expect mistake_in("gully,bed,height,,\nA,x,1,,") == "no mistake"
 }
 
+test "invalid CSV is a mistake too, on its own line" {
+  expect mistake_in("{heading}A,x,1,2\nA,\"y,2,2") == "line 3: a quote isn't closed"
+}
+
 test "an oxide can't have two columns, even if one is blank" {
   expect mistake_in("gully,bed,height,FeO,CaO,FEO\nA,x,1,2,3,")
     == "FeO and FEO are two columns for one oxide"
