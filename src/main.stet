@@ -8,6 +8,7 @@ import io
 import system
 import tasks
 import ./correlation { correlate }
+import ./csv_sheet { Mistake }
 import ./dates { Date }
 import ./fossils { Fossil }
 import ./names { Naming }
@@ -40,7 +41,7 @@ table Cause   | exit_code: u8 {
 
 type Failure { cause: Cause, message: Text }
 
-fn read_sheet<T: Owned>(file: cli.File, parse: fn(Str) -> T fails sheets.Mistake) -> T {
+fn read_sheet<T: Owned>(file: cli.File, parse: fn(Str) -> T fails Mistake) -> T {
   text = io.read_text(file.path()) catch e { fail Failure { cause: :unreadable, message: "{e}" } }
   parse(text) catch e {
     fail Failure { cause: :bad_sheet, message: "{file}: {e.message}" }

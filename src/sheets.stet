@@ -1,18 +1,11 @@
-// Reads the CSV sheets of beds, pins, fossils, dates and names.
-import csv
+// Reads the sheets of beds, pins, fossils, dates and names.
 import unicode
+import ./csv_sheet { Mistake, Row, Sheet }
 import ./dates { Age, Date, Measurement }
-import ./dittos
 import ./fossils { Fossil }
 import ./names { Naming }
 import ./site { Analysis, Bed, BedId, Height, Link, Site }
 import ./spelling { Spellings, letters_of, spelled_out }
-
-pub data Mistake { message: Text }
-
-fn Mistake.on_line(line: Size, problem: Str) -> Mistake {
-  Mistake { message: "line {line}: {problem}" }
-}
 
 const bed_columns: List<Text> = ["gully", "bed", "height"]
 
@@ -47,10 +40,10 @@ pub fn read_beds(text: Str, chosen: ChosenOxides? = none) -> LoggedBeds {
   var beds = List<Bed>(), gullies = Spellings.in_any_case()
   for row in sheet.rows {
     beds.push(Bed {
-      gully: row.spelled_one_way("gully", edit gullies),
+      gully: spelled_one_way(row, "gully", edit gullies),
       name: row.text("bed"),
-      height: row.height(),
-      analysis: row.analysis(oxides),
+      height: height_in(row),
+      analysis: analysis_in(row, oxides),
     })
   }
 
@@ -87,7 +80,10 @@ fn oxide_columns(columns: [Text], chosen: ChosenOxides?) -> List<Text> {
 pub fn read_pins(text: Str, site: Site) -> List<Link> {
   var pins = List<Link>()
   for row in Sheet.read(text, ["gully_a", "bed_a", "gully_b", "bed_b"]).rows {
-    pins.push(Link { a: row.bed(site, "gully_a", "bed_a"), b: row.bed(site, "gully_b", "bed_b") })
+    pins.push(Link {
+      a: bed_in(row, site, "gully_a", "bed_a"),
+      b: bed_in(row, site, "gully_b", "bed_b"),
+    })
   }
 
   pins
@@ -98,8 +94,8 @@ pub fn read_fossils(text: Str, site: Site) -> List<Fossil> {
   for bed in site.beds { _ = gullies.add(bed.gully) }
 
   for row in Sheet.read(text, ["fossil", "gully", "height"]).rows {
-    gully = row.spelled_one_way("gully", edit gullies)
-    fossils.push(Fossil { name: row.text("fossil"), gully, height: row.height() })
+    gully = spelled_one_way(row, "gully", edit gullies)
+    fossils.push(Fossil { name: row.text("fossil"), gully, height: height_in(row) })
   }
 
   fossils
@@ -109,9 +105,9 @@ pub fn read_dates(text: Str, site: Site) -> List<Date> {
   var dates = List<Date>()
   for row in Sheet.read(text, ["gully", "bed", "age", "error"]).rows {
     dates.push(Date {
-      bed: row.bed(site, "gully", "bed"),
-      age: row.measurement("age"),
-      error: row.measurement("error"),
+      bed: bed_in(row, site, "gully", "bed"),
+      age: measurement_in(row, "age"),
+      error: measurement_in(row, "error"),
     })
   }
 
@@ -121,136 +117,73 @@ pub fn read_dates(text: Str, site: Site) -> List<Date> {
 pub fn read_names(text: Str, site: Site) -> List<Naming> {
   var namings = List<Naming>(), tuffs = Spellings.by_case()
   for row in Sheet.read(text, ["gully", "bed", "name"]).rows {
-    namings.push(Naming { bed: row.bed(site, "gully", "bed"), name: row.tuff_name(edit tuffs) })
+    namings.push(Naming {
+      bed: bed_in(row, site, "gully", "bed"),
+      name: tuff_name_in(row, edit tuffs),
+    })
   }
 
   namings
 }
 
-// `cells` has only those that aren't blank, by column.
-type Row { line: Size, cells: Map<Text, Text> }
-
-// `columns` has only those with a name.
-type Sheet { columns: List<Text>, rows: List<Row> }
-
-// This finds the headings itself, since csv.named_reader wouldn't skip every blank row.
-fn Sheet.read(text: Str, required: [Text]) -> Sheet {
-  if dittos.first_line(text) is some(line) {
-    fail Mistake.on_line(
-      line,
-      "a quote opens a cell that runs on into the next line. "
-        + "If it's a ditto mark, write the value out",
-    )
-  }
-
-  var reader = csv.reader(text, ',')
-  headings = next_cells(edit reader) else []
-  names: List<Text> = headings.map(heading => {
-    if required.has(heading.lower_ascii()) { heading.lower_ascii() } else { heading }
-  })
-
-  named = names.filter(name => not name.is_empty())
-  if Set.of(named).size < named.size {
-    fail Mistake.on_line(reader.line, "two columns have the same name")
-  }
-
-  for name in required {
-    if not names.has(name) { fail Mistake { message: "there's no column named {name}" } }
-  }
-
-  var rows = List<Row>()
-  while next_cells(edit reader) is some(cells) {
-    if cells.size != names.size {
-      fail Mistake.on_line(reader.line, "a row has a different number of cells than the header")
-    }
-
-    var row = Row { line: reader.line, cells: Map() }
-    for at, cell in cells {
-      if cell.is_empty() { continue }
-      if names[at].is_empty() { fail row.mistake("\"{cell}\" is in a column with no name") }
-      row.cells[names[at]] = cell
-    }
-
-    rows.push(row)
-  }
-
-  Sheet { columns: named, rows }
-}
-
-// The trimmed cells of the next row that isn't blank.
-fn next_cells(edit reader: csv.Reader) -> List<Text>? {
-  loop {
-    has_row = reader.next() catch e { fail Mistake.on_line(e.line, "{e.kind.message()}") }
-    if not has_row { return none }
-    cells = reader.row.map(cell => "{unicode.trim(cell)}")
-    if cells.any(cell => not cell.is_empty()) { return cells }
-  }
-}
-
-fn Row.mistake(self, problem: Str) -> Mistake { Mistake.on_line(@line, problem) }
-
-fn Row.text(self, column: Str) -> Text {
-  @cells.get(column) else fail @mistake("{column} is blank")
-}
-
 // If "Area 103" and "Area103" were taken for two gullies, that gully's beds could match each other.
 // If they were taken for two tuffs, one could read as lying above itself.
-fn Row.spelled_one_way(self, column: Str, edit spellings: Spellings) -> Text {
-  name = @text(column)
+fn spelled_one_way(row: Row, column: Str, edit spellings: Spellings) -> Text {
+  name = row.text(column)
   if spellings.add(name) is some(known) {
-    fail @mistake("the {column} {spelled_out(name)} is spelled {spelled_out(known)} elsewhere")
+    fail row.mistake("the {column} {spelled_out(name)} is spelled {spelled_out(known)} elsewhere")
   }
 
   name
 }
 
 // The report writes "," between groups, "=" between a group's names, and "-" for no group.
-fn Row.tuff_name(self, edit tuffs: Spellings) -> Text {
-  name = @spelled_one_way("name", edit tuffs)
-  if name.has(',') { fail @mistake("the name \"{name}\" has a comma in it") }
+fn tuff_name_in(row: Row, edit tuffs: Spellings) -> Text {
+  name = spelled_one_way(row, "name", edit tuffs)
+  if name.has(',') { fail row.mistake("the name \"{name}\" has a comma in it") }
   if name.has('=') {
-    fail @mistake("the name \"{name}\" has \"=\" in it, so give each name its own row")
+    fail row.mistake("the name \"{name}\" has \"=\" in it, so give each name its own row")
   }
 
   if letters_of(name) is "" | "-" {
-    fail @mistake("the name \"{spelled_out(name)}\" would read as no group")
+    fail row.mistake("the name \"{spelled_out(name)}\" would read as no group")
   }
 
   name
 }
 
-fn Row.height(self) -> Height {
-  cell = @text("height")
+fn height_in(row: Row) -> Height {
+  cell = row.text("height")
   Height.read(cell)
-    else fail @mistake("height has to be metres, with at most 3 decimals, not \"{cell}\"")
+    else fail row.mistake("height has to be metres, with at most 3 decimals, not \"{cell}\"")
 }
 
-fn Row.measurement(self, column: Str) -> Measurement {
-  cell = @text(column)
+fn measurement_in(row: Row, column: Str) -> Measurement {
+  cell = row.text(column)
   if Age.read(cell) is some(number) and Measurement.of(number) is some(measurement) {
     return measurement
   }
 
-  fail @mistake(
+  fail row.mistake(
     "{column} has to be millions of years from 0 to 5000, with at most 6 decimals, not \"{cell}\""
   )
 }
 
-fn Row.analysis(self, oxides: [Text]) -> Analysis {
+fn analysis_in(row: Row, oxides: [Text]) -> Analysis {
   var analysis = Map<Text, F64>()
   for oxide in oxides {
-    cell = @cells.get(oxide) else continue
+    cell = row.cells.get(oxide) else continue
     if cell.to_float() is some(amount) and amount >= 0.0 {
       analysis[oxide] = amount
     } else {
-      fail @mistake("the oxide {oxide} has to be blank or a number from 0 up, not \"{cell}\"")
+      fail row.mistake("the oxide {oxide} has to be blank or a number from 0 up, not \"{cell}\"")
     }
   }
 
   analysis
 }
 
-fn Row.bed(self, site: Site, gully_column: Str, bed_column: Str) -> BedId {
-  (gully, name) = (@text(gully_column), @text(bed_column))
-  site.find(gully, name) else fail @mistake("there's no bed {gully}/{name}")
+fn bed_in(row: Row, site: Site, gully_column: Str, bed_column: Str) -> BedId {
+  (gully, name) = (row.text(gully_column), row.text(bed_column))
+  site.find(gully, name) else fail row.mistake("there's no bed {gully}/{name}")
 }
