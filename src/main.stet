@@ -12,9 +12,10 @@ import ./csv_sheet { Mistake }
 import ./dates { Date }
 import ./fossils { Fossil }
 import ./names { Naming }
+import ./oxides { ChosenOxides }
 import ./report
 import ./scores { Score, WrongAnswer, ask_old_module }
-import ./sheets { ChosenOxides }
+import ./sheets
 import ./site { Link }
 
 // Matches ash beds between gullies, without contradicting the order of any.

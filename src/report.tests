@@ -14,7 +14,7 @@ fn report_on(bed_counts: [Int], listed: [(Str, Int)], pins: Str, fossils: [Fossi
 }
 
 fn report_on_sheet(text: Str) -> Text {
-  logged = sheets.read_beds(text)
+  logged = sheets.read_beds(text, none)
   site = Frozen.of(logged.site)
   write(correlate(site, [], ask_old_module(site, 0.92)), [], logged.unused_columns)
 }

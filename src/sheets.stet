@@ -1,39 +1,16 @@
 // Reads the sheets of beds, pins, fossils, dates and names.
-import unicode
 import ./csv_sheet { Mistake, Row, Sheet }
 import ./dates { Age, Date, Measurement }
 import ./fossils { Fossil }
 import ./names { Naming }
+import ./oxides { ChosenOxides, bed_columns, oxide_columns }
 import ./site { Analysis, Bed, BedId, Height, Link, Site }
 import ./spelling { Spellings, letters_of, spelled_out }
-
-const bed_columns: List<Text> = ["gully", "bed", "height"]
-
-const default_oxides: List<Text> = [
-  "SiO2", "TiO2", "Al2O3", "Fe2O3", "FeO", "MnO", "MgO", "CaO", "Na2O", "K2O", "P2O5", "Cl", "F",
-]
-
-// The columns to use in place of the default oxides, as in "Zr, Nb, CaO".
-pub type ChosenOxides { names: List<Text> }
-
-pub ChosenOxides is Shown {
-  fn text(self) -> Text { @names.join(",") }
-}
-
-pub ChosenOxides is FromText {
-  misfit = "must be names between commas, none of them blank, gully, bed or height"
-
-  fn read(text: Str) -> ChosenOxides? {
-    names = text.split(',').map(name => "{unicode.trim(name)}")
-    if names.any(name => name.is_empty() or bed_columns.has(name.lower_ascii())) { return none }
-    ChosenOxides { names }
-  }
-}
 
 // Nothing is kept of a column that isn't used but its heading.
 pub data LoggedBeds { site: Site, unused_columns: List<Text> }
 
-pub fn read_beds(text: Str, chosen: ChosenOxides? = none) -> LoggedBeds {
+pub fn read_beds(text: Str, chosen: ChosenOxides?) -> LoggedBeds {
   sheet = Sheet.read(text, bed_columns)
   other_columns = sheet.columns.filter(column => not bed_columns.has(column))
   oxides = oxide_columns(other_columns, chosen)
@@ -59,22 +36,6 @@ pub fn read_beds(text: Str, chosen: ChosenOxides? = none) -> LoggedBeds {
   }
 
   LoggedBeds { site, unused_columns: other_columns.filter(column => not oxides.has(column)) }
-}
-
-// The columns that are headed by a listed oxide, as the sheet spells and orders them.
-fn oxide_columns(columns: [Text], chosen: ChosenOxides?) -> List<Text> {
-  listed = chosen?.names else default_oxides
-  for oxide in listed {
-    match columns.filter(column => unicode.equals_no_case(column, oxide)) {
-      [] if chosen is not none => fail Mistake { message: "there's no column named {oxide}" }
-      [one, other, ..] => fail Mistake {
-        message: "{one} and {other} are two columns for one oxide",
-      }
-      else => {}
-    }
-  }
-
-  columns.filter(column => listed.any(oxide => unicode.equals_no_case(column, oxide)))
 }
 
 pub fn read_pins(text: Str, site: Site) -> List<Link> {
