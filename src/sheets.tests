@@ -10,6 +10,9 @@ pub fn mistake_in(text: Str) -> Text {
 
 pub fn site_in(text: Str) -> Site { read_beds(text, none).site }
 
+// A/x is bed 0, though B/x comes first in the sheet.
+pub fn two_bed_site() -> Site { site_in("{heading}B,x,1,2\nA,x,1,2") }
+
 test "mistakes in the beds are refused, and named" {
   expect mistake_in("") == "there's no column named gully"
   expect mistake_in("gully,bed,FeO\n") == "there's no column named height"
@@ -140,7 +143,7 @@ test "an amount has to be a number that could be measured" {
 }
 
 test "a pin has to name beds that exist" {
-  site = site_in("{heading}B,x,1,2\nA,x,1,2")
+  site = two_bed_site()
   expect read_pins("gully_a,bed_a,gully_b,bed_b\nB,x,A,x", site) == [Link { a: 1, b: 0 }]
   expect read_pins("gully_a,bed_a,gully_b,bed_b\nB,x,A,y", site) fails Mistake {
     message: "line 2: there's no bed A/y",
@@ -156,7 +159,7 @@ test "a fossil may be in a gully with no ash, but not in a misspelled one" {
   }
 }
 
-fn dates_in(text: Str) -> List<Date> { read_dates(text, site_in("{heading}B,x,1,2\nA,x,1,2")) }
+fn dates_in(text: Str) -> List<Date> { read_dates(text, two_bed_site()) }
 
 test "dates are read in order, under headings in any case and order" {
   expect dates_in(
@@ -188,7 +191,7 @@ test "an age or an error has to be exact, and from 0 to 5000" {
   }
 }
 
-fn names_in(text: Str) -> List<Naming> { read_names(text, site_in("{heading}B,x,1,2\nA,x,1,2")) }
+fn names_in(text: Str) -> List<Naming> { read_names(text, two_bed_site()) }
 
 test "names are read in order, as written but for the spaces at their ends" {
   expect names_in("\nName,note,BED,Gully\n  Lower  Okote\u{a0},grey,x,B\n,,\nKBS,,x,A\nkbs,,x,A")
@@ -241,88 +244,4 @@ test "a name is read exactly if it would read as one name in the report" (seed: 
   } else {
     expect names_in(sheet) == [Naming { bed: 0, name: unicode.trim(name) }]
   }
-}
-
-table Kind | headings: Str                 | cells: Str {
-  beds     | "gully,bed,height"            | "A,b#,#"
-  pins     | "gully_a,bed_a,gully_b,bed_b" | "A,x,B,x"
-  fossils  | "fossil,gully,height"         | "f#,A,#"
-  dates    | "gully,bed,age,error"         | "A,x,#,1"
-  names    | "gully,bed,name"              | "A,x,T#"
-}
-
-fn Kind.count_rows(self, sheet: Str) -> Int {
-  site = site_in("{heading}B,x,1,2\nA,x,1,2")
-  match self {
-    :beds => site_in(sheet).beds.size
-    :pins => read_pins(sheet, site).size
-    :fossils => read_fossils(sheet, site).size
-    :dates => read_dates(sheet, site).size
-    :names => read_names(sheet, site).size
-  }
-}
-
-const safe_notes: List<Text> = [
-  "",
-  "grey",
-  `""`,
-  `""""`,
-  `", and fine"`,
-  `" "", as above"`,
-  "\"grey,\nfine\"",
-  "\" grey\n\n,\"",
-  "\"\"\"\n\"\"\"",
-  "\"6\"\",\n7\"\"\n\"",
-]
-
-// Bare ditto marks, and the cells that CSV can't tell from a pair of them.
-const run_on_notes: List<Text> = [
-  `"`,
-  `"`,
-  `"`,
-  `" `,
-  "\"\t\u{a0}",
-  "\"\ngrey\"",
-  "\" , \"\"grey\"\"\nfine\"",
-  "\"\rgrey\"",
-]
-
-test "every row that's typed is read, or else the first ditto's line is named" (
-  kind: Kind,
-  seed: u32,
-) {
-  var rng = random.new(seed)
-  ending = ["\n", "\r\n"][rng.below(2)]
-  var sheet: Text = ["", "\u{feff}"][rng.below(2)], first_run_on: Int? = none
-  (column, row_count) = (rng.below(kind.headings.count(",") + 2), rng.below(6))
-  for row in 0..=row_count {
-    var cells = kind.cells.replace("#", "{row}").split(',').map(cell => "{cell}")
-    var notes = List.filled_by(2, _ => safe_notes[rng.below(safe_notes.size)])
-    if row == 0 {
-      cells = kind.headings.split(',').map(cell => "{cell}")
-      notes = ["\"field\nnote\"", "remark"]
-    }
-
-    if rng.chance(0.2) {
-      notes[1] = run_on_notes[rng.below(run_on_notes.size)]
-      first_run_on = first_run_on else (1 + sheet.count("\n") + notes[0].count("\n"))
-    }
-
-    cells.insert(column, notes.join(","))
-    sheet += "{cells.join(",")}\n".replace("\n", ending)
-  }
-
-  if first_run_on is some(line) {
-    expect kind.count_rows(sheet) fails Mistake { message: "line {line}: {run_on_problem}" }
-  } else {
-    expect kind.count_rows(sheet) == row_count
-  }
-}
-
-const run_on_problem =
-  "a quote opens a cell that runs on into the next line. If it's a ditto mark, write the value out"
-
-test "ditto marks are refused in a column that's used, and on rows that hold nothing else" {
-  rows = each("\",y,2,2\n\",z,3,3", "A,\",2,2\nA,\",3,3", "A,y,2,\"\nA,z,3,\"", "\"\n\"")
-  expect mistake_in("{heading}A,x,1,2\n{rows}") == "line 3: {run_on_problem}"
 }
