@@ -2,10 +2,11 @@
 import ./csv_sheet { Mistake, Row, Sheet }
 import ./dates { Age, Date, Measurement }
 import ./fossils { Fossil }
+import ./name_rules
 import ./names { Naming }
 import ./oxides { ChosenOxides, bed_columns, oxide_columns }
 import ./site { Analysis, Bed, BedId, Height, Link, Site }
-import ./spelling { Spellings, letters_of, spelled_out }
+import ./spelling { Spellings, spelled_out }
 
 // Nothing is kept of a column that isn't used but its heading.
 pub data LoggedBeds { site: Site, unused_columns: List<Text> }
@@ -78,10 +79,10 @@ pub fn read_dates(text: Str, site: Site) -> List<Date> {
 pub fn read_names(text: Str, site: Site) -> List<Naming> {
   var namings = List<Naming>(), tuffs = Spellings.by_case()
   for row in Sheet.read(text, ["gully", "bed", "name"]).rows {
-    namings.push(Naming {
-      bed: bed_in(row, site, "gully", "bed"),
-      name: tuff_name_in(row, edit tuffs),
-    })
+    bed = bed_in(row, site, "gully", "bed")
+    name = spelled_one_way(row, "name", edit tuffs)
+    if name_rules.problem_with(name) is some(problem) { fail row.mistake(problem) }
+    namings.push(Naming { bed, name })
   }
 
   namings
@@ -93,21 +94,6 @@ fn spelled_one_way(row: Row, column: Str, edit spellings: Spellings) -> Text {
   name = row.text(column)
   if spellings.add(name) is some(known) {
     fail row.mistake("the {column} {spelled_out(name)} is spelled {spelled_out(known)} elsewhere")
-  }
-
-  name
-}
-
-// The report writes "," between groups, "=" between a group's names, and "-" for no group.
-fn tuff_name_in(row: Row, edit tuffs: Spellings) -> Text {
-  name = spelled_one_way(row, "name", edit tuffs)
-  if name.has(',') { fail row.mistake("the name \"{name}\" has a comma in it") }
-  if name.has('=') {
-    fail row.mistake("the name \"{name}\" has \"=\" in it, so give each name its own row")
-  }
-
-  if letters_of(name) is "" | "-" {
-    fail row.mistake("the name \"{spelled_out(name)}\" would read as no group")
   }
 
   name

@@ -1,7 +1,4 @@
-import random
-import unicode
-import ./spelling { typed }
-
+// The modules that the readers call are tested through these helpers too.
 pub const heading = "gully,bed,height,FeO\n"
 
 pub fn mistake_in(text: Str) -> Text {
@@ -109,18 +106,4 @@ test "a name needs a bed that exists, and can't be blank or hold a comma" {
     ),
   )
   expect names_in(sheet) fails Mistake { message }
-}
-
-// The report writes "=" between a group's names, "," between groups, and "-" for no group.
-test "a name is read exactly if it would read as one name in the report" (seed: u32) {
-  var rng = random.new(seed)
-  letters: List<Text> =
-    List.filled_by(rng.below(4), _ => ["K", "2", "-", "-", "=", ","][rng.below(6)])
-  name = typed(letters, edit rng).text
-  sheet = "gully,bed,name\nA,x,\"{name}\""
-  if letters.is_empty() or letters == ["-"] or letters.has("=") or letters.has(",") {
-    expect names_in(sheet) fails Mistake { .. }
-  } else {
-    expect names_in(sheet) == [Naming { bed: 0, name: unicode.trim(name) }]
-  }
 }
