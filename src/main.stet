@@ -9,14 +9,11 @@ import system
 import tasks
 import ./correlation { correlate }
 import ./csv_sheet { Mistake }
-import ./dates { Date }
-import ./fossils { Fossil }
-import ./names { Naming }
 import ./oxides { ChosenOxides }
 import ./report
 import ./scores { Score, WrongAnswer, ask_old_module }
 import ./sheets
-import ./site { Link }
+import ./site { Site }
 
 // Matches ash beds between gullies, without contradicting the order of any.
 data Options {
@@ -49,25 +46,23 @@ fn read_sheet<T: Owned>(file: cli.File, parse: fn(Str) -> T fails Mistake) -> T 
   }
 }
 
+// A sheet that isn't given has no rows.
+fn read_optional<T: Owned>(
+  given: cli.File?,
+  site: Site,
+  parse: fn(Str, Site) -> List<T> fails Mistake,
+) -> List<T> {
+  file = given else return []
+  read_sheet(file, text => parse(text, site))
+}
+
 fn run(options: Options) {
   logged = read_sheet(options.beds, text => sheets.read_beds(text, options.oxides))
   site = Frozen.of(take logged.site)
-  var pins = List<Link>(), fossils = List<Fossil>(), dates = List<Date>(), namings = List<Naming>()
-  if options.pins is some(file) {
-    pins = read_sheet(file, text => sheets.read_pins(text, site))
-  }
-
-  if options.fossils is some(file) {
-    fossils = read_sheet(file, text => sheets.read_fossils(text, site))
-  }
-
-  if options.dates is some(file) {
-    dates = read_sheet(file, text => sheets.read_dates(text, site))
-  }
-
-  if options.names is some(file) {
-    namings = read_sheet(file, text => sheets.read_names(text, site))
-  }
+  pins = read_optional(options.pins, site, sheets.read_pins)
+  fossils = read_optional(options.fossils, site, sheets.read_fossils)
+  dates = read_optional(options.dates, site, sheets.read_dates)
+  namings = read_optional(options.names, site, sheets.read_names)
 
   old_results = ask_old_module(site, options.threshold) catch e {
     message: Text = match e {
