@@ -1,9 +1,14 @@
-// Settles the pins, builds the alignment and judges the old links against it.
-import ./alignment { Alignment }
+// Works out all that the report says. It settles the pins and builds the alignment, and from that
+// it finds the rejected links, the doubts, the groups' names, the fossils' beds and the ages.
+import ./ages { Limits }
+import ./alignment { Alignment, GroupId }
+import ./dates { Date, Verdict, kept_in }
 import ./doubts { Doubt, are_listed }
+import ./fossils { Bracket, Fossil, bracket }
+import ./names { Naming }
 import ./old_links { Rejection }
 import ./pins { Conflict, are_settled, keeps_as_many, settle, stay_settled }
-import ./scores { OldResults, ScoredLink }
+import ./scores { OldResults, Score, ScoredLink, Scores }
 import ./search { keeps_alike_pairs }
 import ./site { Link, Site }
 
@@ -14,9 +19,25 @@ pub data Correlation {
   old_results: OldResults,
   rejections: List<Rejection>,
   doubts: List<Doubt>,
+  groups: List<Group>,  // in the order of `alignment.groups`
+  fossils: List<Bracketed>,
+  dating: Dating?,  // none if there are no dates
 }
 
-pub fn correlate(site: Frozen<Site>, pins: [Link], take old_results: OldResults) -> Correlation {
+pub data Group { name: Text, lies_above: List<GroupId>, lowest_score: Score? }
+pub data Bracketed { fossil: Fossil, beds: Bracket }
+
+// The ages are in the order of the correlation's groups and fossils.
+pub data Dating { verdicts: List<Verdict>, group_ages: List<Limits>, fossil_ages: List<Limits> }
+
+pub fn correlate(
+  site: Frozen<Site>,
+  pins: [Link],
+  fossils: [Fossil],
+  dates: [Date],
+  namings: [Naming],
+  take old_results: OldResults,
+) -> Correlation {
   require pins.all(pin => pin.a < site.beds.size and pin.b < site.beds.size)
   proved require old_results.scores.rest_on_enough_oxides(site)
   claim identical(result.alignment.site, site)
@@ -63,7 +84,51 @@ pub fn correlate(site: Frozen<Site>, pins: [Link], take old_results: OldResults)
   pinned = settle(site, pins)
   alignment = search.align(pinned.alignment, old_results.scores)
   proof stay_settled(pins, pinned.alignment, alignment, pinned.conflicts)
+
   rejections = old_links.rejected(alignment, old_results.scores, old_results.links)
   doubts = doubts.find(alignment, old_results.scores, pins)
-  Correlation { alignment, pins, conflicts: pinned.conflicts, old_results, rejections, doubts }
+  groups = describe_groups(alignment, old_results.scores, namings)
+  bracketed = fossils.map(fossil => Bracketed { fossil, beds: bracket(site, fossil) })
+  dating = find_ages(alignment, dates, fossils)
+  Correlation {
+    alignment,
+    pins,
+    conflicts: pinned.conflicts,
+    old_results,
+    rejections,
+    doubts,
+    groups,
+    fossils: bracketed,
+    dating,
+  }
+}
+
+fn describe_groups(alignment: Alignment, scores: Scores, namings: [Naming]) -> List<Group> {
+  called = names.of_groups(alignment, namings)
+  List.filled_by(alignment.groups.size, group => {
+    beds = alignment.groups[group]
+    Group {
+      name: called[group],
+      lies_above: lies_above(alignment, group),
+      lowest_score: scores.weakest(beds, beds)?.score,
+    }
+  })
+}
+
+fn lies_above(alignment: Alignment, group: GroupId) -> List<GroupId> {
+  claim every lower in result { alignment.rests_on(group, lower) }
+  claim every lower in 0..alignment.groups.size {
+    if alignment.rests_on(group, lower) { result.has(lower) }
+  }
+
+  Set.of(alignment.next_below(group)).keys().sorted()
+}
+
+fn find_ages(alignment: Alignment, given: [Date], fossils: [Fossil]) -> Dating? {
+  if given.is_empty() { return none }
+
+  verdicts = dates.settle(alignment, given)
+  group_ages = ages.of_groups(alignment, kept_in(verdicts))
+  fossil_ages = fossils.map(fossil => ages.of_fossil(alignment, group_ages, fossil))
+  Dating { verdicts, group_ages, fossil_ages }
 }

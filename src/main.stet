@@ -74,8 +74,8 @@ fn run(options: Options) {
     fail Failure { cause: :old_module, message }
   }
 
-  found = correlate(site, pins, old_results)
-  io.write_stdout(report.write(found, fossils, logged.unused_columns, dates, namings)) catch e {
+  found = correlate(site, pins, fossils, dates, namings, old_results)
+  io.write_stdout(report.write(found, logged.unused_columns)) catch e {
     fail Failure { cause: :lost_output, message: "the report is incomplete: {e}" }
   }
 }

@@ -1,41 +1,26 @@
-// Writes a correlation out for a geologist to read.
+// Writes a correlation out for a geologist to read. It only words what `correlate` has worked out.
 import printf
 import unicode
 import ./ages { Limit, Limits }
-import ./alignment { Alignment, GroupId }
 import ./contradiction { Climb }
 import ./correlation { Correlation }
-import ./dates { Age, Date, Relation, Verdict, kept_in, settle }
-import ./fossils { Fossil, bracket }
-import ./names { Naming }
+import ./dates { Age, Date, Relation, Verdict }
 import ./old_links { Reason }
 import ./scores { Score }
 import ./site { BedId, Link, Site }
 
-pub fn write(
-  found: Correlation,
-  fossils: [Fossil],
-  unused_columns: [Text],
-  dates: [Date] = [],
-  namings: [Naming] = [],
-) -> Text {
-  group_names = names.of_groups(found.alignment, namings)
+pub fn write(found: Correlation, unused_columns: [Text]) -> Text {
   var sections: List<Text> = [summary(found, unused_columns)]
   if not found.pins.is_empty() { sections.push(pins_section(found)) }
-  sections.push(order_section(found, group_names))
+  sections.push(order_section(found))
   if not found.doubts.is_empty() { sections.push(doubts_section(found)) }
   sections.push(old_links_section(found))
-  if not fossils.is_empty() {
-    sections.push(fossils_section(found.alignment, group_names, fossils))
-  }
-
-  if not dates.is_empty() {
-    verdicts = settle(found.alignment, dates)
-    group_ages = ages.of_groups(found.alignment, kept_in(verdicts))
-    sections.push(dates_section(found.alignment.site, verdicts))
-    sections.push(group_ages_section(found.alignment.site, group_names, group_ages))
-    if not fossils.is_empty() {
-      sections.push(fossil_ages_section(found.alignment, group_ages, fossils))
+  if not found.fossils.is_empty() { sections.push(fossils_section(found)) }
+  if found.dating is some(dating) {
+    sections.push(dates_section(found.alignment.site, dating.verdicts))
+    sections.push(group_ages_section(found, dating.group_ages))
+    if not found.fossils.is_empty() {
+      sections.push(fossil_ages_section(found, dating.fossil_ages))
     }
   }
 
@@ -68,28 +53,19 @@ fn pins_section(found: Correlation) -> Text {
   text
 }
 
-fn order_section(found: Correlation, group_names: [Text]) -> Text {
+fn order_section(found: Correlation) -> Text {
   alignment = found.alignment
   var rows: List<List<Text>> = [["Group", "Lies above", "Lowest score", "Beds"]]
-  for group, beds in reverse alignment.groups {
+  for at, group in reverse found.groups {
     rows.push([
-      group_names[group],
-      list_or_dash(lies_above(alignment, group).map(lower => group_names[lower])),
-      score_text(found.old_results.scores.weakest(beds, beds)?.score),
-      beds.map(bed => alignment.site.beds[bed].label()).join(" = "),
+      group.name,
+      list_or_dash(group.lies_above.map(lower => found.groups[lower].name)),
+      score_text(group.lowest_score),
+      alignment.groups[at].map(bed => alignment.site.beds[bed].label()).join(" = "),
     ])
   }
 
   line("Shared bed order, from the top down") + indented_table(rows)
-}
-
-fn lies_above(alignment: Alignment, group: GroupId) -> List<GroupId> {
-  claim every lower in result { alignment.rests_on(group, lower) }
-  claim every lower in 0..alignment.groups.size {
-    if alignment.rests_on(group, lower) { result.has(lower) }
-  }
-
-  Set.of(alignment.next_below(group)).keys().sorted()
 }
 
 fn doubts_section(found: Correlation) -> Text {
@@ -116,19 +92,19 @@ fn old_links_section(found: Correlation) -> Text {
   text
 }
 
-fn fossils_section(alignment: Alignment, group_names: [Text], fossils: [Fossil]) -> Text {
+fn fossils_section(found: Correlation) -> Text {
   var rows: List<List<Text>> = [["Fossil", "Gully", "Height", "Bed below", "Bed above"]]
-  for fossil in fossils {
-    beds = bracket(alignment.site, fossil)
+  for bracketed in found.fossils {
+    (fossil, beds) = (bracketed.fossil, bracketed.beds)
     var row: List<Text> = [
       fossil.name,
       fossil.gully,
       "{fossil.height.text().without_trailing_zeros()} m",
-      bed_and_group(alignment, group_names, beds.below),
-      bed_and_group(alignment, group_names, beds.above),
+      bed_and_group(found, beds.below),
+      bed_and_group(found, beds.above),
     ]
     if beds.within is not none {
-      row.push("within {bed_and_group(alignment, group_names, beds.within)}")
+      row.push("within {bed_and_group(found, beds.within)}")
     } else if beds.below is none and beds.above is none {
       row.push("no beds are logged in this gully")
     }
@@ -153,20 +129,19 @@ fn dates_section(site: Site, verdicts: [Verdict]) -> Text {
   text
 }
 
-fn group_ages_section(site: Site, group_names: [Text], group_ages: [Limits]) -> Text {
+fn group_ages_section(found: Correlation, group_ages: [Limits]) -> Text {
   var rows: List<List<Text>> = [["Group", "At least", "At most"]]
   for group, limits in reverse group_ages {
-    rows.push(limits_row(site, group_names[group], limits))
+    rows.push(limits_row(found.alignment.site, found.groups[group].name, limits))
   }
 
   line("Group ages") + indented_table(rows)
 }
 
-fn fossil_ages_section(alignment: Alignment, group_ages: [Limits], fossils: [Fossil]) -> Text {
+fn fossil_ages_section(found: Correlation, fossil_ages: [Limits]) -> Text {
   var rows: List<List<Text>> = [["Fossil", "At least", "At most"]]
-  for fossil in fossils {
-    limits = ages.of_fossil(alignment, group_ages, fossil)
-    rows.push(limits_row(alignment.site, fossil.name, limits))
+  for at, limits in fossil_ages {
+    rows.push(limits_row(found.alignment.site, found.fossils[at].fossil.name, limits))
   }
 
   line("Fossil ages") + indented_table(rows)
@@ -229,9 +204,9 @@ fn climb_text(site: Site, climb: Climb) -> Text {
   text
 }
 
-fn bed_and_group(alignment: Alignment, group_names: [Text], found: BedId?) -> Text {
-  bed = found else return "-"
-  "{alignment.site.beds[bed].label()} ({group_names[alignment.group_of[bed]]})"
+fn bed_and_group(found: Correlation, named: BedId?) -> Text {
+  bed = named else return "-"
+  "{found.alignment.site.beds[bed].label()} ({found.groups[found.alignment.group_of[bed]].name})"
 }
 
 fn link_text(site: Site, link: Link) -> Text {

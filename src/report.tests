@@ -1,6 +1,7 @@
 import random
 import ./correlation { correlate }
 import ./fixtures { links_in, scores_for, site_with, with_scores }
+import ./fossils { Fossil }
 import ./scores { OldResults, Scores, ask_old_module }
 import ./sheets
 
@@ -10,13 +11,13 @@ fn report_on(bed_counts: [Int], listed: [(Str, Int)], pins: Str, fossils: [Fossi
     listed.filter(((_, percent)) => percent >= 90).flat_map(((text, _)) => links_in(site, text))
   scores = scores_for(site, listed)
   old_results = OldResults { scores, links: with_scores(links, scores) }
-  write(correlate(site, links_in(site, pins), old_results), fossils, [])
+  write(correlate(site, links_in(site, pins), fossils, [], [], old_results), [])
 }
 
 fn report_on_sheet(text: Str) -> Text {
   logged = sheets.read_beds(text, none)
   site = Frozen.of(logged.site)
-  write(correlate(site, [], ask_old_module(site, 0.92)), [], logged.unused_columns)
+  write(correlate(site, [], [], [], [], ask_old_module(site, 0.92)), logged.unused_columns)
 }
 
 test "a loop through three gullies is spelled out" {
@@ -63,7 +64,7 @@ test "a score that's called too low reads as below the threshold" (seed: u32) {
     (from_millionths(limit), from_millionths(limit - 1 - rng.below(min(limit, 2000))))
   scores = Scores { rows: [[], [low]], threshold }
   old_results = OldResults { scores, links: with_scores([Link { a: 0, b: 1 }], scores) }
-  report = write(correlate(site_with([1, 1]), [], old_results), [], [])
+  report = write(correlate(site_with([1, 1]), [], [], [], [], old_results), [])
 
   rounded = low.to_fixed(3)
   expect report.contains("threshold of {threshold}\n") and report.contains("(score {rounded})\n")
