@@ -1,4 +1,5 @@
-// How the threshold and the pins decide the matches.
+// What decides the matches, and what doesn't.
+import random
 import ../main { Command, pin_between_them, two_alike_beds }
 
 test "alike beds are matched" {
@@ -80,4 +81,32 @@ test "true pins don't merge two eruptions that are told apart without them" {
   for group in ["A/late = B/late = C/late", "B/middle = D/middle", "C/early = D/early"] {
     expect report.contains("  {group}\n")
   }
+}
+
+// E is all that relates A and B to C and D, and it ends up with the last three.
+test "beds with no oxide in common aren't left matched once the bed between them has moved" {
+  beds = """
+    gully,bed,height,FeO,MnO,MgO,CaO,Na2O,K2O,TiO2,Cl,F
+    A,x,1,10,10,10,,,,,,
+    B,x,1,10,10,10,,,,,,
+    C,x,1,,,,10,10,10,,,
+    D,x,1,,,,10,10,10,,,
+    E,x,1,9.4,9.4,9.4,9.21,9.21,9.21,1,1,1
+    F,x,1,8.5,8.5,8.5,8.35,8.35,8.35,1,1,1
+    G,x,1,8.5,8.5,8.5,8.35,8.35,8.35,1,1,1
+    H,x,1,8.5,8.5,8.5,8.35,8.35,8.35,1,1,1
+    """
+  report = Command { beds }.report()
+  for group in ["A/x = B/x", "C/x = D/x", "E/x = F/x = G/x = H/x"] {
+    expect report.contains("  {group}\n")
+  }
+}
+
+// With so few different amounts, many matches tie.
+test "the order of the beds' rows doesn't change the report" (seed: u32) {
+  var rng = random.new(seed)
+  var rows = List.filled_by(12, at => "g{rng.below(4)},b{at},{at},{20 + rng.below(4)}\n")
+  before = Command { beds: "gully,bed,height,FeO\n" + rows.join("") }.report()
+  rng.shuffle(edit rows)
+  expect Command { beds: "gully,bed,height,FeO\n" + rows.join("") }.report() == before
 }

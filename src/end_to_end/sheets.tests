@@ -46,6 +46,12 @@ test "names and notes that only come close to a mistake are read" {
     """
 }
 
+test "a name can't put control characters in the report" {
+  beds = "gully,bed,height,FeO,\u{1b}Fe\n\u{1b}A,x,1,1,\n\u{1b}A,y,2,2,\nB,x,1,2,\nB,y,2,1,"
+  report = Command { beds }.report()
+  expect report.contains("1 rejected") and not report.contains("\u{1b}")
+}
+
 test "a mistake in a sheet exits with 1, and prints no report" {
   expect Command { beds: "gully,bed,height\n", pins: pin_between_them }.mistake()
     == "pins.csv: line 2: there's no bed A/x"
