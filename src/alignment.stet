@@ -218,7 +218,7 @@ pub fn Alignment.matched_with(self, bed: BedId) -> [BedId] { @groups[@group_of[b
 
 pub fn Alignment.keeps(self, link: Link) -> Bool { @group_of[link.a] == @group_of[link.b] }
 
-// Both beds exist, and they share a group.
+// Both beds exist, and they share a group. Claims say this where the code calls `keeps`.
 pub spec fn Alignment.matches(self, a: BedId, b: BedId) -> Bool {
   a < @group_of.size and b < @group_of.size and @group_of[a] == @group_of[b]
 }

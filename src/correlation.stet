@@ -6,9 +6,9 @@ import ./dates { Date, Verdict, kept_in }
 import ./doubts { Doubt, are_listed }
 import ./fossils { Bracket, Fossil, bracket }
 import ./names { Naming }
-import ./old_links { Rejection }
+import ./old_links { Rejection, are_rejected }
 import ./pins { Conflict, are_settled, keeps_as_many, settle, stay_settled }
-import ./scores { OldResults, Score, ScoredLink, Scores }
+import ./scores { OldResults, Score, Scores }
 import ./search { keeps_alike_pairs }
 import ./site { Link, Site }
 
@@ -42,13 +42,11 @@ pub fn correlate(
   proved require old_results.scores.rest_on_enough_oxides(site)
   claim identical(result.alignment.site, site)
 
-  // Every pin is kept in the final alignment, or else reported.
-  claim every pin in pins {
-    result.alignment.group_of[pin.a] == result.alignment.group_of[pin.b]
-      or result.conflicts.any(conflict => conflict.pin == pin)
-  }
+  // The report prints the old module's own scores.
+  claim identical(result.old_results, old old_results)
 
-  // None is both, and a pin is only reported if it really conflicts, with a reason that's true.
+  // Every pin is kept or else reported, and none is both. It's only reported if it really
+  // conflicts, with a reason that's true.
   claim are_settled(pins, result.alignment, result.conflicts)
 
   // No group can be split without parting a kept pin, or two beds that score as alike.
@@ -59,24 +57,20 @@ pub fn correlate(
     }
   }
 
-  // The report counts the kept pins by subtracting.
+  // The rejected links are exactly the old links that it doesn't keep, each with its own score, and
+  // a reason that's true.
+  claim are_rejected(
+    old old_results.links,
+    result.alignment,
+    old old_results.scores,
+    result.rejections,
+  )
+
+  // The report counts the kept pins and links by subtracting.
   claim result.pins.size - result.conflicts.size
     == pins.count(pin => result.alignment.matches(pin.a, pin.b))
-
-  // The rejected links are exactly the old links that it doesn't keep, each with its own score.
-  claim result.rejections.map(each => ScoredLink { link: each.link, score: each.score })
-    == (old old_results.links).filter(each => {
-      result.alignment.group_of[each.link.a] != result.alignment.group_of[each.link.b]
-    })
-
-  claim every rejection in result.rejections {
-    rejection.reason.is_true_of(rejection.link, result.alignment, old old_results.scores)
-  }
-
-  // The report counts the kept links by subtracting, and prints the old module's own scores.
-  claim identical(result.old_results, old old_results)
   claim result.old_results.links.size - result.rejections.size
-    == result.old_results.links.count(each => result.alignment.matches(each.link.a, each.link.b))
+    == (old old_results.links).count(each => result.alignment.matches(each.link.a, each.link.b))
 
   // The beds to check are exactly the doubtful ones that no kept pin names, and each line is true.
   claim are_listed(result.doubts, result.alignment, old old_results.scores, pins, site.beds.size)

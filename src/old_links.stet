@@ -28,16 +28,24 @@ pub spec fn Reason.is_true_of(self, link: Link, alignment: Alignment, scores: Sc
   }
 }
 
+pub spec fn are_rejected(
+  links: [ScoredLink],
+  alignment: Alignment,
+  scores: Scores,
+  rejections: [Rejection],
+) -> Bool {
+  // The links that are listed are exactly those that aren't kept, each with its own score.
+  rejections.map(each => ScoredLink { link: each.link, score: each.score })
+      == links.filter(each => not alignment.matches(each.link.a, each.link.b))
+    // Each reason is true.
+    and every rejection in rejections {
+      rejection.reason.is_true_of(rejection.link, alignment, scores)
+    }
+}
+
 pub fn rejected(alignment: Alignment, scores: Scores, links: [ScoredLink]) -> List<Rejection> {
   proved require is_finished(alignment, scores)
-  claim every rejection in result {
-    rejection.reason.is_true_of(rejection.link, alignment, scores)
-  }
-
-  claim result.map(rejection => ScoredLink { link: rejection.link, score: rejection.score })
-    == links.filter(each => {
-      alignment.group_of[each.link.a] != alignment.group_of[each.link.b]
-    })
+  claim are_rejected(links, alignment, scores, result)
 
   coverage = Coverage.of(alignment.site)
   broken = links.filter(each => not alignment.keeps(each.link))
