@@ -1,6 +1,6 @@
 """Scores the chemical likeness of ash beds, and matches two gullies at a time.
 
-This stands in for the camp's old module (see NOTES.md). An analysis is a dict from
+This stands in for the camp's old module (see README.md). An analysis is a dict from
 each oxide that was measured to its amount.
 """
 

@@ -17,7 +17,7 @@ pub type Sheet { pub readonly columns: List<Text>, pub readonly rows: List<Row> 
 
 // This finds the headings itself, since csv.named_reader wouldn't skip every blank row.
 pub fn Sheet.read(text: Str, required: [Text]) -> Sheet {
-  if dittos.first_line(text) is some(line) {
+  if dittos.line_of_first_run_on_cell(text) is some(line) {
     fail Mistake.on_line(
       line,
       "a quote opens a cell that runs on into the next line. "

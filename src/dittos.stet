@@ -3,7 +3,7 @@
 // The line of the first quoted cell that spans lines and begins, spaces aside, with a comma or a
 // line break. This looks at the text and not at csv's cells, since the next quote often leaves the
 // sheet invalid, and csv would then name that later line.
-pub fn first_line(sheet: Str) -> Size? {
+pub fn line_of_first_run_on_cell(sheet: Str) -> Size? {
   var rest = sheet.trim_prefix("\u{feff}")
   while rest.cut('"') is (before, some(inside)) {
     // A quote in the middle of a cell is left for csv to refuse.

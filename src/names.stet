@@ -75,7 +75,8 @@ fn given_to_groups(alignment: Alignment, namings: [Naming]) -> List<List<Text>> 
 }
 
 // All that a reader could take to mean this group. A name in the sheet may itself be written as
-// "G2" or "KBS (G2)".
+// "G2" or "KBS (G2)". The sheet refuses one written as "KBS = H2", but that's only tested. Listing
+// the joined names lets `of_groups` prove that no two groups go by one text, whatever it's given.
 fn aliases_of(group: GroupId, names: [Text]) -> List<Text> {
   if names.is_empty() { return [number(group)] }
   names + [joined(names), with_number(joined(names), group)]

@@ -21,8 +21,12 @@ test "a name that looks like a number only needs its own if another group goes b
 }
 
 test "a name that's copied from a report isn't taken for another group's" {
-  expect called([(0, "KBS"), (0, "H2"), (1, "KBS = H2")])
-    == ["KBS = H2 (G1)", "KBS = H2 (G2)", "G3"]
   expect called([(0, "KBS"), (1, "KBS"), (2, "KBS (G1)")])
     == ["KBS (G1)", "KBS (G2)", "KBS (G1) (G3)"]
+}
+
+// No sheet can give such a name, but the claims of `of_groups` don't rely on that.
+test "groups are told apart even if a name has \"=\" in it" {
+  expect called([(0, "KBS"), (0, "H2"), (1, "KBS = H2")])
+    == ["KBS = H2 (G1)", "KBS = H2 (G2)", "G3"]
 }

@@ -48,12 +48,12 @@ pub fn ask_old_module(site: Site, threshold: Score) -> OldResults {
   }
 
   var scores = Scores { rows, threshold }
-  scores.drop_thin(site)
+  scores.drop_if_too_few_oxides(site)
   OldResults { scores, links }
 }
 
 // Leaves each pair that has too few oxides in common with no score.
-fn Scores.drop_thin(edit self, site: Site) {
+fn Scores.drop_if_too_few_oxides(edit self, site: Site) {
   claim every a in 0..site.beds.size {
     every b in 0..site.beds.size {
       @score_of(a, b) == if site.has_enough_oxides(a, b) { (old self).score_of(a, b) } else { none }
@@ -64,11 +64,11 @@ fn Scores.drop_thin(edit self, site: Site) {
   for b, edit row in @rows {
     invariant every done in 0..b { is_counted_row(@rows[done], (old @rows)[done], site, done) }
 
-    drop_thin_in_row(edit row, b, coverage)
+    drop_in_row_if_too_few_oxides(edit row, b, coverage)
   }
 }
 
-fn drop_thin_in_row(edit row: List<Score?>, b: BedId, coverage: Coverage) {
+fn drop_in_row_if_too_few_oxides(edit row: List<Score?>, b: BedId, coverage: Coverage) {
   claim every site: Site {
     if coverage.is_of(site) { is_counted_row(row, old row, site, b) }
   }
