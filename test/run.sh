@@ -1,7 +1,10 @@
 #!/bin/sh
-# Runs the built program, $PROGRAM, on the example that README.md shows.
+# Runs the built program, $PROGRAM, on the examples that README.md shows.
 set -eu
 example=$(dirname "$0")/../example
+
+"$PROGRAM" "$example/beds.csv" --fossils "$example/fossils.csv" > out
+diff "$example/first_report.txt" out
 
 "$PROGRAM" "$example/beds.csv" --fossils "$example/fossils.csv" --pins "$example/pins.csv" \
   --dates "$example/dates.csv" > out
