@@ -26,8 +26,8 @@
   even if they aren't used. Any sheet may have extra named columns.
 - Blank rows are skipped, and an optional sheet with only its headings is the same as none. A row that
   holds only a note isn't blank, so it's refused for having no gully.
-- A pin or a date that repeats a kept one is kept too. A tuff's name that's repeated keeps its first
-  place.
+- A pin or a date that repeats a kept one is kept too. A bed may be given several names, and one that's
+  repeated keeps its first place.
 - A height has at most three decimals. Heights, ages and errors are judged by their values, and are
   refused rather than rounded. So an age of "1E-06" or "1.5000000" is read, and "1.0000001" isn't. An
   age and its error may add up to more than 5000.
